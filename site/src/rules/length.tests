@@ -1,0 +1,24 @@
+test "the usual ways to write millimetres are read exactly" {
+  expect read("12") == 12_000 and read("0.25") == 250 and read("0.005") == 5
+  expect read(".2") == 200 and read("2.") == 2_000 and read(" 3 mm ") == 3_000
+  expect read("0,2") == 200 and read("0,125") == 125 and read("28,5") == 28_500
+  expect read("0") == 0 and read("10000") == longest
+}
+
+test "anything doubtful is refused" {
+  for typed in ["", ".", "mm", "-1", "+1", "1e3", "1.2.3", "1 2", "0.0005", "1,200", "10000.001"] {
+    expect read(typed) is none
+  }
+
+  expect read("9".repeat(40)) is none
+}
+
+test "a third decimal shows only when it matters" {
+  expect show(0) == "0.00" and show(40_000) == "40.00" and show(125) == "0.125"
+  expect show(-190) == "−0.19" and show(-1) == "−0.001"
+  expect show_signed(50) == "+0.05" and show_signed(-50) == "−0.05" and show_signed(0) == "0.00"
+}
+
+test "what's shown reads back as the same length" (microns: Length) {
+  expect read(show(microns)) == microns
+}
