@@ -1,0 +1,39 @@
+// What people mark on a drawing. Each mark is a link, which ties one face to another.
+import json { Json }
+import ./length { Length }
+
+// Faces are numbered from left to right across the drawing.
+pub type FaceId = Int where 0 <= it < 1000
+
+// Two faces, with the left one first. A span can't be written backward, so the order in which
+// someone picked its faces can't change a direction.
+pub data Span is Json { left: FaceId, right: FaceId } where left < right
+
+// A part may come out as much as `over` larger than `size`, or `under` smaller.
+pub data Limits is Json { size: Length, over: Length, under: Length } where under < size
+
+// A dimension's number gives it its letter on the drawing.
+pub type Number = Int where 0 <= it < 1000
+
+pub data Dimension is Json { number: Number, name: Text, limits: Limits }
+pub type Tie = touch | dimension(Dimension)
+pub Tie is Json
+
+pub data Link is Json { span: Span, tie: Tie }
+
+pub fn Span.between(one: FaceId, other: FaceId) -> Span? {
+  claim (result is none) == (one == other)
+  claim if result is some(span) {
+    span.left == min(one, other) and span.right == max(one, other)
+  }
+
+  if one == other { return none }
+  Span { left: min(one, other), right: max(one, other) }
+}
+
+pub fn Link.dimension(self) -> Dimension? {
+  match @tie {
+    :touch => none
+    :dimension(dimension) => dimension
+  }
+}
