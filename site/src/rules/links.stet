@@ -37,3 +37,9 @@ pub fn Link.dimension(self) -> Dimension? {
     :dimension(dimension) => dimension
   }
 }
+
+pub fn Limits.smallest(self) -> Int { @size - @under }
+pub fn Limits.largest(self) -> Int { @size + @over }
+
+// How far apart the smallest and the largest sizes are.
+pub fn Limits.spread(self) -> Int { @over + @under }
