@@ -56,7 +56,7 @@ pub view PartNames(parts: [Part]) {
     (x, y) = part.label_at
     turn = if part.is_label_sideways { -90 } else { 0 }
     <text class="part-name {part.tint}" transform="translate({x} {y}) rotate({turn})">
-      {part.name}
+      {part.short_name else part.name}
     </text>
   }
 }

@@ -13,9 +13,7 @@ pub data Span is Json { left: FaceId, right: FaceId } where left < right
 pub data Limits is Json { size: Length, over: Length, under: Length } where under < size
 
 // A dimension's number gives it its letter on the drawing.
-pub type Number = Int where 0 <= it < 1000
-
-pub data Dimension is Json { number: Number, name: Text, limits: Limits }
+pub data Dimension is Json { number: Size, name: Text, limits: Limits }
 pub type Tie = touch | dimension(Dimension)
 pub Tie is Json
 
@@ -43,3 +41,11 @@ pub fn Limits.largest(self) -> Int { @size + @over }
 
 // How far apart the smallest and the largest sizes are.
 pub fn Limits.spread(self) -> Int { @over + @under }
+
+pub fn Dimension.letter(self) -> Text { letter_for(@number) }
+
+// The letters run from A to Z, and then from AA, as a spreadsheet's columns do.
+fn letter_for(number: Size) -> Text {
+  last = "{Char(u8('A') + u8(number % 26))}"
+  if number < 26 { last } else { letter_for(number / 26 - 1) + last }
+}

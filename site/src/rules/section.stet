@@ -17,6 +17,7 @@ pub data Part {
   tint: Literal,
   outlines: List<Outline>,
   balls: List<Point> = [],
+  short_name: Text? = none,
   label_at: Point,
   is_label_sideways: Bool = false,
   dimensions_go: Side = :above,
@@ -85,6 +86,10 @@ pub fn Section.face_named(self, name: Str) -> FaceId {
 
 pub fn Section.width_of(self, span: Span) -> Int { @faces[span.right].x - @faces[span.left].x }
 
+pub fn Section.modeled_size(self, span: Span) -> Int {
+  @faces[span.right].modeled_at - @faces[span.left].modeled_at
+}
+
 // Where two faces of different parts look straight at each other, and so could collide.
 pub fn Section.facing_bands(self, span: Span) -> List<Band> {
   (left, right) = (@faces[span.left], @faces[span.right])
@@ -107,6 +112,11 @@ const widest_clearance = 20
 pub fn Section.can_touch(self, span: Span) -> Bool {
   @width_of(span) <= widest_clearance and not @facing_bands(span).is_empty()
 }
+
+// A dimension needs one face to be left of the other, or it would have no direction.
+pub fn Section.can_dimension(self, span: Span) -> Bool { @width_of(span) > 0 }
+
+pub fn Section.can_be_gap(self, span: Span) -> Bool { @can_dimension(span) or @can_touch(span) }
 
 pub fn Section.spans(self) -> List<Span> {
   var spans = List<Span>()

@@ -1,6 +1,9 @@
 // The forearm swings on a pin, between two cheeks that are screwed to the upper arm.
 import ../rules/length { Length }
 import ../rules/section { Part, Section }
+import ../rules/fit { Wanted }
+import ../rules/study { Study }
+import ./marking { Marking, across }
 import ./shapes { both_faces, box, broken_edge, facing_left, facing_right, shaft, turned }
 
 pub fn drawing() -> Section {
@@ -19,6 +22,26 @@ pub fn drawing() -> Section {
       label_at: (442, 0),
     },
   ])
+}
+
+// The chain is complete, and the joint can bind. The cheek's thickness has the largest error on the
+// drawing, and makes no difference.
+pub fn example() -> Study {
+  var marks = Marking { section: drawing() }
+  marks.touch("Left cheek, inside", "Upper arm, left face")
+  marks.touch("Upper arm, right face", "Right cheek, inside")
+  marks.touch("Left cheek, boss", "Left washer, left face")
+  marks.touch("Left washer, right face", "Forearm, left face")
+  marks.touch("Forearm, right face", "Right washer, left face")
+  marks.measure("Upper arm width", "Upper arm", across, 100, 200)
+  marks.measure("Forearm hub", "Forearm", across, 150, 50)
+  marks.measure("Left boss", "Left cheek", ("inside", "boss"), 50, 50)
+  marks.measure("Right boss", "Right cheek", ("boss", "inside"), 50, 50)
+  marks.measure("Left washer", "Left washer", across, 20, 20)
+  marks.measure("Right washer", "Right washer", across, 20, 20)
+  marks.measure("Cheek thickness", "Left cheek", ("outside", "inside"), 300, 300)
+  marks.gap("Right washer, right face", "Right cheek, boss", Wanted { least: 100, most: 1_000 })
+  marks.study
 }
 
 fn left_cheek() -> Part {
@@ -87,7 +110,9 @@ fn washer(name: Str, left: Int, modeled_at: Length) -> Part {
     material: :bought,
     tint: "steel",
     outlines: turned(box(left, 19, left + 36, 78)),
-    label_at: (left + 18, 0),
+    short_name: "Washer",
+    label_at: (left + 18, 49),
+    is_label_sideways: true,
     dimensions_go: :below,
     faces: both_faces(left, left + 36, modeled_at, 1_600),
   }
