@@ -1,0 +1,24 @@
+// The joints that can be marked up. Each one's example shows one thing that can happen to a chain.
+import ../rules/section { Section }
+import ../rules/study { Study }
+import ./elbow
+import ./gripper
+import ./shoulder
+
+pub table Sample | label: Str | title: Str {
+  elbow          | "Elbow"    | "Elbow hinge"
+  shoulder       | "Shoulder" | "Shoulder bearing block"
+  gripper        | "Gripper"  | "Gripper slide"
+}
+
+pub table drawing(sample: Sample) -> Section {
+  :elbow    => elbow.drawing()
+  :shoulder => shoulder.drawing()
+  :gripper  => gripper.drawing()
+}
+
+pub table example(sample: Sample) -> Study {
+  :elbow    => elbow.example()
+  :shoulder => shoulder.example()
+  :gripper  => gripper.example()
+}
