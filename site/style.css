@@ -6,4 +6,31 @@
 :root {
   --paper: light-dark(#fffefb, #10233d);
   --ink: light-dark(#1f2a3a, #dce8f8);
+  --faint-ink: light-dark(#687385, #8fa1ba);
+  --opens: light-dark(#1460c8, #7db8ff);
+  --closes: light-dark(#b8500a, #ffae6b);
+  --one-side: light-dark(#7a35c9, #c9a4ff);
+  --other-side: light-dark(#047a70, #5fdccb);
+  --gap-color: light-dark(#b81a78, #ff8fcf);
+  --fault: light-dark(#d0201f, #ff7a72);
+  --highlight: light-dark(#ffe873, #5f5412);
 }
+
+/* A link has the same color wherever it appears. */
+.role-undecided, .role-shared { --role: var(--ink); }
+.role-unused, .role-neither, .role-adrift { --role: var(--faint-ink); }
+.role-opens { --role: var(--opens); --weight: 2; }
+.role-closes { --role: var(--closes); --weight: 2; }
+.role-first_only, .role-left_end { --role: var(--one-side); --weight: 2; }
+.role-second_only, .role-right_end { --role: var(--other-side); --weight: 2; }
+
+.app { max-width: 90rem; margin-inline: auto; padding: 0.9rem clamp(0.6rem, 2vw, 1.5rem) 3rem; }
+
+.masthead { display: flex; flex-wrap: wrap; align-items: center; gap: 0.6rem 2rem; margin-bottom: 0.9rem; }
+.masthead h1 { display: flex; align-items: center; gap: 0.5rem; font-size: 1.45rem; }
+.masthead h1 svg { color: var(--gap-color); }
+.masthead p { margin: 0; color: var(--muted-foreground); font-size: 0.875rem; }
+
+.workspace { display: grid; grid-template-columns: minmax(0, 1fr) 25rem; gap: 1.25rem; align-items: start; padding: 0; }
+
+.board { background: var(--paper); border: 1px solid var(--border); border-radius: var(--radius); }

@@ -1,7 +1,44 @@
 import test_tabs { css, open_tab }
 
-test "the elbow's parts are drawn and named" with test_tabs {
+with test_tabs
+
+fn letters(tab: test_tabs.BrowserTab, role: Str) -> List<Text> {
+  tab.texts(css(".board .label.role-{role} .letter")).sorted()
+}
+
+test "the elbow's parts are drawn and named" {
   tab = open_tab("/")
-  expect tab.count(css(".part")) == 7
-  expect tab.texts(css(".part-name"))[..4] == ["Left cheek", "Right cheek", "Upper arm", "Forearm"]
+  expect tab.count(css(".board .part")) == 7
+  expect tab.texts(css(".board .part-name"))[..4]
+    == ["Left cheek", "Right cheek", "Upper arm", "Forearm"]
+}
+
+test "the drawing shows each dimension's direction, and highlights the biggest" {
+  tab = open_tab("/")
+  expect letters(tab, "opens") == ["A"] and letters(tab, "closes") == ["B", "C", "D", "E", "F"]
+  expect letters(tab, "unused") == ["G"]
+  expect tab.attribute(css(".board .line.role-opens"), "data-span") == "225 675"
+  expect tab.count(css(".board .role-opens .rightward")) == 1
+  expect tab.count(css(".board .role-closes .leftward")) == 5
+  expect tab.count(css(".board .role-opens .leftward, .board .role-closes .rightward")) == 0
+
+  // Those are 0.20 and 0.30, out of 0.78.
+  expect tab.texts(css(".board .major .figures"))
+    == ["28.50 +0.15/−0.05 · 26%", "40.00 +0.10/−0.20 · 38%"]
+  expect tab.texts(css(".board .label.of-gap")) == ["Gap −0.19 to 0.59"]
+}
+
+test "a broken chain is drawn as two loose ends, with no answer" {
+  tab = open_tab("/")
+  tab.click("Shoulder")
+  expect letters(tab, "left_end") == ["D"] and letters(tab, "right_end") == ["A", "B", "C"]
+  expect tab.texts(css(".board .label.of-gap")) == ["Gap: chain broken"]
+}
+
+test "two competing chains are both drawn, with no answer" {
+  tab = open_tab("/")
+  tab.click("Gripper")
+  expect letters(tab, "first_only") == ["A"] and letters(tab, "second_only") == ["E", "F", "G"]
+  expect letters(tab, "shared") == ["B", "C", "D"]
+  expect tab.texts(css(".board .label.of-gap")) == ["Gap: two chains"]
 }

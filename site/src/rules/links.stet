@@ -49,3 +49,9 @@ fn letter_for(number: Size) -> Text {
   last = "{Char(u8('A') + u8(number % 26))}"
   if number < 26 { last } else { letter_for(number / 26 - 1) + last }
 }
+
+// The size and its errors as a drawing gives them, such as "4.00 ±0.05" or "7.00 +0.00/−0.12".
+pub fn Limits.text(self) -> Text {
+  (size, over, under) = (length.show(@size), length.show(@over), length.show(@under))
+  if @over == @under { "{size} ±{over}" } else { "{size} +{over}/−{under}" }
+}

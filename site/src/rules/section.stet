@@ -133,3 +133,6 @@ pub fn Section.bottom(self) -> Int { @heights().max() else 0 }
 fn Section.heights(self) -> List<Int> {
   @parts.flat_map(part => part.outlines.flat_map(outline => outline.map(point => point.1)))
 }
+
+pub fn Face.top(self) -> Int { @bands[0].top }
+pub fn Face.bottom(self) -> Int { @bands[@bands.size - 1].bottom }

@@ -1,0 +1,113 @@
+// Works out what's written round a section, and where.
+import ../rules/length
+import ../rules/links { Dimension, Link, Span }
+import ../rules/roles { Role, role_of }
+import ../rules/section { Section, Side }
+import ../rules/shares
+import ../rules/stack { Outcome }
+import ../rules/study { Study }
+import ./lanes { Extent }
+
+pub const sheet_left = 84
+pub const sheet_right = 816
+
+const lane_height = 38
+
+pub type Subject = dimension(Dimension) | gap
+
+// A line between two faces, and its label. `y` is the line's height on the sheet.
+pub data Callout {
+  subject: Subject,
+  span: Span,
+  label: Text,
+  side: Side,
+  role: Role = :undecided,
+  is_major: Bool = false,
+  y: Int = 0,
+}
+
+pub data Layout { callouts: List<Callout>, top: Int, bottom: Int }
+
+pub fn lay_out(section: Section, study: Study, outcome: Outcome?) -> Layout {
+  var callouts = study.links.filter_map(link => for_dimension(link, section, outcome))
+  if study.gap is some(gap) { callouts.push(for_gap(gap.span, outcome)) }
+
+  // Short lines go nearest the parts, so that fewer lines cross.
+  callouts.sort_by(callout => section.width_of(callout.span))
+  above = stack_up(section, callouts.filter(it => it.side == :above), section.top() - 22, -1)
+  below = stack_up(section, callouts.filter(it => it.side == :below), section.bottom() + 42, 1)
+  Layout {
+    top: (above.map(it => it.y).min() else section.top() - 22) - 38,
+    bottom: (below.map(it => it.y).max() else section.bottom() + 42) + 18,
+    callouts: above + below,
+  }
+}
+
+fn stack_up(
+  section: Section,
+  take callouts: List<Callout>,
+  first_y: Int,
+  direction: Int,
+) -> List<Callout> {
+  for i, lane in lanes.assign(callouts.map(callout => callout.extent(section))) {
+    callouts[i].y = first_y + direction * lane * lane_height
+  }
+
+  callouts
+}
+
+fn for_dimension(link: Link, section: Section, outcome: Outcome?) -> Callout? {
+  dimension = try link.dimension()
+  share = major_share(link, outcome)
+  suffix = share.map(percent => " · {percent}%") else ""
+  Callout {
+    subject: :dimension(dimension),
+    span: link.span,
+    label: "{dimension.limits.text()}{suffix}",
+    side: section.parts[section.faces[link.span.left].part].dimensions_go,
+    role: role_of(link, outcome),
+    is_major: share is not none,
+  }
+}
+
+// The link's percentage of the spread, if it's one of the biggest contributors.
+fn major_share(link: Link, outcome: Outcome?) -> Int? {
+  some(:solved(stack)) = outcome else return none
+  step = try stack.steps.first_where(step => step.link == link)
+  if shares.is_major(step, stack) {
+    shares.percent(shares.spread_of(step), stack.spread())
+  } else {
+    none
+  }
+}
+
+fn for_gap(span: Span, outcome: Outcome?) -> Callout {
+  label = match outcome {
+    some(:solved(stack)) => "Gap {length.show(stack.tightest)} to {length.show(stack.loosest)}"
+    some(:competing(_, _)) => "Gap: two chains"
+    else => "Gap: chain broken"
+  }
+
+  Callout { subject: :gap, span, label, side: :above }
+}
+
+// The room that a dimension's letter takes, at the start of its label.
+pub const letter_width = 22
+
+// The page can't measure text, so this allows for a digit's width for each character.
+pub fn Callout.label_width(self) -> Int {
+  @label.char_count() * 7 + if @subject is :dimension(_) { letter_width + 8 } else { 18 }
+}
+
+// The label is centered between its faces, unless that would take it off the sheet.
+pub fn Callout.label_left(self, section: Section) -> Int {
+  middle = (section.faces[@span.left].x + section.faces[@span.right].x) / 2
+  (middle - @label_width() / 2).clamp(sheet_left + 2, sheet_right - @label_width() - 2)
+}
+
+fn Callout.extent(self, section: Section) -> Extent {
+  Extent {
+    left: min(section.faces[@span.left].x, @label_left(section) - 4),
+    right: max(section.faces[@span.right].x, @label_left(section) + @label_width() + 4),
+  }
+}
