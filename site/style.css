@@ -34,3 +34,15 @@
 .workspace { display: grid; grid-template-columns: minmax(0, 1fr) 25rem; gap: 1.25rem; align-items: start; padding: 0; }
 
 .board { background: var(--paper); border: 1px solid var(--border); border-radius: var(--radius); }
+
+.answer { display: grid; grid-template-columns: minmax(0, 1fr); gap: 1rem; }
+.answer section { display: grid; grid-template-columns: minmax(0, 1fr); gap: 0.45rem; }
+.answer h3 { margin: 0; font-size: 0.95rem; }
+.answer p { margin: 0; }
+
+.verdict { --tone: var(--muted-foreground); padding: 0.75rem 1rem; border-radius: var(--radius); background: color-mix(in srgb, var(--tone) 11%, var(--paper)); }
+.verdict.bad { --tone: var(--fault); }
+.verdict.doubtful { --tone: light-dark(#96600a, #f5c560); }
+.verdict.good { --tone: light-dark(#12733c, #6fdc9a); }
+.verdict h2 { margin: 0; color: var(--tone); font-size: 1.5rem; }
+.verdict p { margin: 0; font-size: 0.9rem; }

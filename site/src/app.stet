@@ -4,6 +4,7 @@ import ./bench
 import ./drawing/callouts
 import ./drawing/drawing { Drawing }
 import ./drawing/parts { Hatches }
+import ./panels/answer { Answer }
 import ./samples/samples { Sample }
 
 view Page() {
@@ -36,6 +37,7 @@ view Page() {
             aria-label="Cross section"
           />
         </section>
+        <Answer/>
       </tabs.Panel>
     </main>
   </div>

@@ -74,7 +74,7 @@ pub fn touch_point(span: Span, section: Section) -> Point {
 pub view TouchMark(span: Span, role: Role, section: Section) {
   (x, y) = touch_point(span, section)
 
-  <path class="touch role-{role.name}" transform="translate({x} {y})" d="M-8-7L8 7V-7L-8 7Z"/>
+  <path class="touch role-{role.name}" transform="translate({x} {y})" d="M-7-6L7 6V-6L-7 6Z"/>
 }
 
 // Colors the gap's two faces, and the space between them if they look at each other.

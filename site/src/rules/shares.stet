@@ -8,7 +8,7 @@ pub fn spread_of(step: Step) -> Int {
   step.link.dimension()?.limits.spread() else 0
 }
 
-// The chain's dimensions, with the widest limits first.
+// The chain's dimensions, with the widest limits first, and ties in the order of their letters.
 pub fn ranked(stack: Stack) -> List<Step> {
   claim is_permutation(result, stack.steps.filter(step => step.link.tie is :dimension(_)))
   claim every i in 1..result.size { spread_of(result[i - 1]) >= spread_of(result[i]) }
@@ -17,7 +17,7 @@ pub fn ranked(stack: Stack) -> List<Step> {
   claim result.sum(spread_of) == stack.spread()
 
   var steps = stack.steps.filter(step => step.link.tie is :dimension(_))
-  steps.sort_by(step => -spread_of(step))
+  steps.sort_by(step => (-spread_of(step), step.link.dimension()?.number else 0))
   steps
 }
 

@@ -4,7 +4,11 @@ import ./chain { Step }
 import ./links { Limits, Link, Span }
 
 // Which way every part has come out.
-pub type Case = tightest | as_designed | loosest
+pub table Case | label: Str {
+  tightest     | "Tightest"
+  as_designed  | "As designed"
+  loosest      | "Loosest"
+}
 
 // The size that a dimension has in this case.
 pub table size_in(limits: Limits, opens: Bool, case: Case) -> Int {

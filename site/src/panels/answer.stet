@@ -1,0 +1,25 @@
+// The panel beside the drawing, which gives the answer or says why there isn't one.
+import ../bench
+import ../rules/stack { Stack }
+import ../rules/study { Gap }
+import ./chart { Chart }
+import ./verdict { Figures, Headline }
+
+pub view Answer() {
+  <aside class="answer" aria-label="Answer">
+    if bench.study.gap is some(gap) and bench.outcome is some(:solved(stack)) {
+      <Solved stack={stack} gap={gap}/>
+    }
+  </aside>
+}
+
+view Solved(stack: Stack, gap: Gap) {
+  <Headline stack={stack} gap={gap} section={bench.section}/>
+  <Figures stack={stack}/>
+  if stack.spread() > 0 {
+    <section>
+      <h3>"How the errors add up"</h3>
+      <Chart stack={stack} wanted={gap.wanted}/>
+    </section>
+  }
+}
