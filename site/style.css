@@ -33,8 +33,6 @@
 
 .workspace { display: grid; grid-template-columns: minmax(0, 1fr) 25rem; gap: 1.25rem; align-items: start; padding: 0; }
 
-.board { background: var(--paper); border: 1px solid var(--border); border-radius: var(--radius); }
-
 .answer { display: grid; grid-template-columns: minmax(0, 1fr); gap: 1rem; }
 .answer section { display: grid; grid-template-columns: minmax(0, 1fr); gap: 0.45rem; }
 .answer h3 { margin: 0; font-size: 0.95rem; }

@@ -7,7 +7,14 @@ import ./callouts { Layout, sheet_left, sheet_right }
 import ./marks { CalloutLabel, CalloutLine, GapMark, TouchMark }
 import ./parts { PartNames, Parts }
 
-pub view Drawing(section: Section, study: Study, outcome: Outcome?, layout: Layout, ...svg) {
+pub view Drawing(
+  section: Section,
+  study: Study,
+  outcome: Outcome?,
+  layout: Layout,
+  children: view(),
+  ...svg,
+) {
   <svg
     viewBox="{sheet_left} {layout.top} {sheet_right - sheet_left} {layout.bottom - layout.top}"
     ...
@@ -22,5 +29,6 @@ pub view Drawing(section: Section, study: Study, outcome: Outcome?, layout: Layo
       }
     }
     for i, callout in layout.callouts key i { <CalloutLabel callout={callout} section={section}/> }
+    children()
   </svg>
 }

@@ -67,7 +67,7 @@ pub view CalloutLabel(callout: Callout, section: Section) {
 pub fn touch_point(span: Span, section: Section) -> Point {
   band = section.facing_bands(span).last() else panic("these faces can't touch")
   x = (section.faces[span.left].x + section.faces[span.right].x) / 2
-  (x, max(band.bottom - 24, (band.top + band.bottom) / 2))
+  (x, band.bottom - 13)
 }
 
 // Two triangles that press against each other.

@@ -1,0 +1,13 @@
+.board { overflow: hidden; background: var(--paper); border: 1px solid var(--border); border-radius: var(--radius); }
+.toolbar { display: flex; flex-wrap: wrap; justify-content: space-between; gap: 0.5rem; padding: 0.6rem 0.75rem 0; }
+
+/* The hint keeps its height, so that the drawing doesn't move between two presses. */
+.hint { min-height: 1lh; margin: 0.4rem 0.9rem 0.2rem; color: var(--muted-foreground); font-size: 0.875rem; }
+.hint b { color: var(--foreground); }
+.hint.refusal { color: var(--fault); }
+
+.board :global(.zoomable-frame) { background: none; }
+
+@media (width < 48rem) {
+  .hint { min-height: 3lh; }
+}

@@ -1,0 +1,8 @@
+// Steps that several page tests take.
+import test_tabs { BrowserTab, css, role }
+
+// A face's tooltip has the same words as its handle, so this asks for the button.
+pub fn press(tab: BrowserTab, label: Str) { tab.click(role(:button, label)) }
+
+pub fn extremes(tab: BrowserTab) -> List<Text> { tab.texts(css(".answer dd")) }
+pub fn gap_label(tab: BrowserTab) -> Text { tab.texts(css(".board .label.of-gap")).join("") }
