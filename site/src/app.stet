@@ -5,6 +5,7 @@ import ./bench
 import ./drawing/parts { Hatches }
 import ./panels/answer { Answer }
 import ./panels/board { Board }
+import ./panels/editor { Editor }
 import ./samples/samples { Sample }
 import ./tools
 
@@ -17,6 +18,7 @@ view Page() {
         <Answer/>
       </tabs.Panel>
     </main>
+    if tools.draft is some(draft) { <Editor draft={draft}/> }
     <Hatches/>
     <tooltips.Tooltips/>
   </div>

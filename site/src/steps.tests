@@ -6,3 +6,9 @@ pub fn press(tab: BrowserTab, label: Str) { tab.click(role(:button, label)) }
 
 pub fn extremes(tab: BrowserTab) -> List<Text> { tab.texts(css(".answer dd")) }
 pub fn gap_label(tab: BrowserTab) -> Text { tab.texts(css(".board .label.of-gap")).join("") }
+
+pub fn fill_limits(tab: BrowserTab, size: Str, over: Str, under: Str) {
+  tab.type(css("#dimension-size"), size)
+  tab.type(css("#dimension-over"), over)
+  tab.type(css("#dimension-under"), under)
+}

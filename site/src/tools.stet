@@ -1,13 +1,19 @@
 // The tool that's in hand, and how far someone has got with it.
 import ./bench
-import ./rules/links { FaceId, Span }
+import ./rules/length { Length }
+import ./rules/links { Dimension, FaceId, Limits, Link, Span }
 
 pub table Tool | label: Str       | first_hint: Str {
   touch        | "Touching faces" | "Press a ring where two faces touch. Press it again if they don't."
-  gap          | "Pick the gap"   | "Pick the face on one side of the gap that you care about."
+  dimension    | "Add dimension"  | "Pick two faces by their half-round tabs, or press a label to change it."
+  gap          | "Pick the gap"   | "Pick the face on each side of the gap that you care about."
 }
 
-pub var tool = Tool.gap
+// What the dimension form opens with. A new dimension has no `original`.
+pub data Draft { span: Span, name: Text, limits: Limits, original: Dimension? = none }
+
+pub var tool = Tool.dimension
+pub var draft: Draft? = none
 
 // The first of two faces, while the second is still to be picked.
 pub var held: FaceId? = none
@@ -20,9 +26,11 @@ pub fn choose(chosen: Tool) {
   let_go()
 }
 
+// Drops whatever is half done.
 pub fn let_go() {
   @held = none
   @refusal = none
+  @draft = none
 }
 
 pub fn pick(face: FaceId) {
@@ -33,12 +41,17 @@ pub fn pick(face: FaceId) {
 
   span = Span.between(first, face) else return let_go()
   if not is_usable(span) {
-    @refusal = "Those faces are level, with nothing between them to measure. Pick another."
+    @refusal = if bench.section.can_touch(span) {
+      "Those faces meet, so mark them under Touching faces. For a dimension, pick another."
+    } else {
+      "Those faces are level, with nothing between them to measure. Pick another."
+    }
+
     return
   }
 
   let_go()
-  bench.change(study => study.pick_gap(span))
+  if @tool == :gap { bench.change(study => study.pick_gap(span)) } else { start_dimension(span) }
 }
 
 pub fn can_pick(face: FaceId) -> Bool {
@@ -46,4 +59,36 @@ pub fn can_pick(face: FaceId) -> Bool {
   is_usable(span)
 }
 
-fn is_usable(span: Span) -> Bool { bench.section.can_be_gap(span) }
+fn is_usable(span: Span) -> Bool {
+  if @tool == :gap { bench.section.can_be_gap(span) } else { bench.section.can_dimension(span) }
+}
+
+// A new dimension starts at its modeled size, with an error that suits how its part is made.
+pub fn start_dimension(span: Span) {
+  left = bench.section.part_of(span.left)
+  right = bench.section.part_of(span.right)
+  size: Length = bench.section.modeled_size(span)
+  error: Length = if left.material == :printed or right.material == :printed { 200 } else { 50 }
+  name = if left == right { left.name } else { "{left.name} to {right.name.lower_ascii()}" }
+  let_go()
+  @draft = Draft { span, name, limits: Limits { size, over: error, under: min(error, size / 2) } }
+}
+
+pub fn edit_dimension(span: Span, dimension: Dimension) {
+  let_go()
+  @draft = Draft { span, name: dimension.name, limits: dimension.limits, original: dimension }
+}
+
+pub fn save_draft(name: Str, limits: Limits) {
+  saved = @draft.take() else return
+  bench.change(study => match saved.original {
+    some(original) => study.change_dimension(Dimension { ..original, name, limits })
+    none => study.add_dimension(saved.span, name, limits)
+  })
+}
+
+pub fn remove_draft() {
+  removed = @draft.take() else return
+  original = removed.original else return
+  bench.change(study => study.remove(Link { span: removed.span, tie: :dimension(original) }))
+}

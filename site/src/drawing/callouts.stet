@@ -64,7 +64,7 @@ fn for_dimension(link: Link, section: Section, outcome: Outcome?) -> Callout? {
     subject: :dimension(dimension),
     span: link.span,
     label: "{dimension.limits.text()}{suffix}",
-    side: section.parts[section.faces[link.span.left].part].dimensions_go,
+    side: section.part_of(link.span.left).dimensions_go,
     role: role_of(link, outcome),
     is_major: share is not none,
   }
@@ -104,6 +104,8 @@ pub fn Callout.label_left(self, section: Section) -> Int {
   middle = (section.faces[@span.left].x + section.faces[@span.right].x) / 2
   (middle - @label_width() / 2).clamp(sheet_left + 2, sheet_right - @label_width() - 2)
 }
+
+pub fn Callout.label_y(self) -> Int { @y - 17 }
 
 fn Callout.extent(self, section: Section) -> Extent {
   Extent {

@@ -1,6 +1,7 @@
 .pressable, .strip { cursor: pointer; outline: none; }
 .target { fill: transparent; }
 .pressable:focus-visible .target { stroke: var(--ink); stroke-width: 2; }
+.pressable:hover .outline { stroke: var(--primary); stroke-width: 1.5; }
 
 .strip { stroke: transparent; stroke-width: 14; }
 .edge { stroke: transparent; stroke-width: 5; stroke-linecap: round; pointer-events: none; }

@@ -3,11 +3,13 @@ import ../bench
 import ../rules/links { FaceId, Span }
 import ../rules/section { Face, Section }
 import ../tools
+import ./callouts { Callout, Layout }
 import ./marks { face_path, touch_point }
 
 // Two quick presses here are two picks, so they're kept from the frame, which would zoom.
-pub view Handles(section: Section) {
+pub view Handles(section: Section, layout: Layout) {
   <g on.dblclick={event.stop_propagation()} on.pointerdown={event.stop_propagation()}>
+    for i, callout in layout.callouts key i { <LabelHandle callout={callout} section={section}/> }
     if tools.tool == :touch {
       for span in bench.section.spans() key (span.left, span.right) {
         if bench.section.can_touch(span) { <TouchRing span={span} section={section}/> }
@@ -56,6 +58,18 @@ view TouchRing(span: Span, section: Section) {
   >
     <circle class="target" r="18"/>
     <circle class="ring" class.marked={is_marked} r="12"/>
+  </Pressable>
+}
+
+view LabelHandle(callout: Callout, section: Section) {
+  :dimension(dimension) = callout.subject else return
+
+  <Pressable
+    label="Change {dimension.letter()}, {dimension.name}"
+    transform="translate({callout.label_left(section)} {callout.label_y()})"
+    on.press={tools.edit_dimension(callout.span, dimension)}
+  >
+    <rect class="target outline" y="-12" width={callout.label_width()} height="24" rx="12"/>
   </Pressable>
 }
 

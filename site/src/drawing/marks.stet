@@ -50,7 +50,7 @@ pub view CalloutLabel(callout: Callout, section: Section) {
   <g
     class="label {kind_of(callout)} role-{callout.role.name}"
     class.major={callout.is_major}
-    transform="translate({callout.label_left(section)} {callout.y - 17})"
+    transform="translate({callout.label_left(section)} {callout.label_y()})"
   >
     <rect y="-11" width={width} height="22" rx="11"/>
     if callout.subject is :dimension(dimension) {

@@ -29,7 +29,7 @@ pub view Board() {
         role="group"
         aria-label="Cross section"
       >
-        <Handles section={bench.section}/>
+        <Handles section={bench.section} layout={@layout}/>
       </Drawing>
     </Zoomable>
   </section>

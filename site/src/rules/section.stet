@@ -84,6 +84,8 @@ pub fn Section.face_named(self, name: Str) -> FaceId {
   @faces.find_where(face => face.name == name) else panic("no face is called {name}")
 }
 
+pub fn Section.part_of(self, face: FaceId) -> read Part { @parts[@faces[face].part] }
+
 pub fn Section.width_of(self, span: Span) -> Int { @faces[span.right].x - @faces[span.left].x }
 
 pub fn Section.modeled_size(self, span: Span) -> Int {

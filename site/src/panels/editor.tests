@@ -1,0 +1,75 @@
+import test_tabs { BrowserTab, css, open_tab, role }
+import ../steps { extremes, fill_limits, gap_label, press }
+
+with test_tabs
+
+fn start_on_spacer() -> BrowserTab {
+  tab = open_tab("/")
+  tab.click("Shoulder")
+  press(tab, "Spacer, right face")
+  press(tab, "Spacer, left face")
+  tab
+}
+
+test "a dimension picked from right to left mends the chain, in the right direction" {
+  tab = start_on_spacer()
+  expect tab.value("Name") == "Spacer" and tab.value(css("#dimension-size")) == "10.00"
+  fill_limits(tab, "10.1", "0.03", "0.07")
+  tab.click("Add")
+
+  // The tightest is 28.35 − 4.15 − 14.00 − 10.13, and the loosest 28.65 − 4.00 − 13.76 − 10.03.
+  expect extremes(tab) == ["0.07 mm", "0.30 mm", "0.86 mm"]
+  expect tab.texts(css(".answer h2")) == ["It fits"]
+}
+
+test "a mistake is pointed out, and nothing is added until it's mended" {
+  tab = start_on_spacer()
+  fill_limits(tab, "10", "a bit", "0.1")
+  tab.click("Add")
+  expect tab.count(css("dialog [role=alert]")) == 1 and tab.is_focused(css("#dimension-over"))
+  expect gap_label(tab) == "Gap: chain broken"
+  tab.click("Tuned print ±0.10")
+  expect tab.count(css("dialog [role=alert]")) == 0
+  tab.click("Add")
+  expect gap_label(tab) == "Gap 0.10 to 0.99"
+}
+
+test "a form that's abandoned leaves nothing behind" {
+  tab = start_on_spacer()
+  fill_limits(tab, "99", "1", "1")
+  if each(true, false) { tab.click("Cancel") } else { tab.press("escape") }
+  expect gap_label(tab) == "Gap: chain broken" and tab.count(css("dialog")) == 0
+  press(tab, "Spacer, left face")
+  press(tab, "Spacer, right face")
+  expect tab.value(css("#dimension-size")) == "10.00"
+}
+
+test "a dimension is changed and removed from its label" {
+  tab = open_tab("/")
+  press(tab, "Change B, Forearm hub")
+  tab.type("Name", "Hub")
+  fill_limits(tab, "28.125", "0.15", "0.05")
+  tab.click("Save")
+  expect extremes(tab) == ["0.185 mm", "0.675 mm", "0.965 mm"]
+  press(tab, "Change B, Hub")
+  tab.click("Remove")
+  expect gap_label(tab) == "Gap: chain broken"
+}
+
+test "dimensioning the same faces twice takes the answer away" {
+  tab = open_tab("/")
+  press(tab, "Forearm, left face")
+  press(tab, "Forearm, right face")
+  tab.click("Add")
+  expect gap_label(tab) == "Gap: two chains" and extremes(tab) == []
+}
+
+test "faces that meet can't have a dimension, and the first stays picked" {
+  tab = open_tab("/")
+  press(tab, "Forearm, left face")
+  press(tab, "Left washer, right face")
+  expect tab.has_text(css(".hint"), "Those faces meet") and tab.count(css("dialog")) == 0
+  press(tab, "Right washer, right face")
+  expect tab.value("Name") == "Forearm to right washer"
+  expect tab.value(css("#dimension-size")) == "30.10"
+}
