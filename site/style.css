@@ -26,10 +26,6 @@
 
 .app { max-width: 90rem; margin-inline: auto; padding: 0.9rem clamp(0.6rem, 2vw, 1.5rem) 3rem; }
 
-.masthead { display: flex; flex-wrap: wrap; align-items: center; gap: 0.6rem 2rem; margin-bottom: 0.9rem; }
-.masthead h1 { display: flex; align-items: center; gap: 0.5rem; font-size: 1.45rem; }
-.masthead h1 svg { color: var(--gap-color); }
-.masthead p { margin: 0; color: var(--muted-foreground); font-size: 0.875rem; }
 
 .workspace { display: grid; grid-template-columns: minmax(0, 1fr) 25rem; gap: 1.25rem; align-items: start; padding: 0; }
 

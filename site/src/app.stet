@@ -1,4 +1,4 @@
-import icons { Icon }
+import widgets/shortcuts { Command }
 import widgets/tabs
 import widgets/tooltips
 import ./bench
@@ -6,11 +6,29 @@ import ./drawing/parts { Hatches }
 import ./panels/answer { Answer }
 import ./panels/board { Board }
 import ./panels/editor { Editor }
-import ./samples/samples { Sample }
+import ./panels/masthead { Masthead }
 import ./tools
 
+type Shortcut = undo | redo | let_go
+
+const commands = [
+  Command { id: Shortcut.undo, label: "Undo", keys: "mod+z" },
+  Command { id: Shortcut.redo, label: "Redo", keys: "mod+shift+z" },
+  Command { id: Shortcut.let_go, label: "Let go of the face", keys: "escape" },
+]
+
+fn run(shortcut: Shortcut) {
+  match shortcut {
+    :undo => bench.undo()
+    :redo => bench.redo()
+    :let_go => tools.let_go()
+  }
+}
+
 view Page() {
-  <div class="app" on.keydown.escape={tools.let_go()}>
+  var listener = shortcuts.Listener()
+
+  <div class="app" on.keydown={if @listener.press(event, commands) is some(id) { run(id) }}>
     <Masthead/>
     <main>
       <tabs.Panel id="joints" class="workspace">
@@ -22,25 +40,4 @@ view Page() {
     <Hatches/>
     <tooltips.Tooltips/>
   </div>
-}
-
-view Masthead() {
-  <header class="masthead">
-    <hgroup>
-      <h1><Icon name={icons.ruler_dimension_line}/>"Will these parts fit?"</h1>
-      <p>"See how small errors add up across a gap, before you print."</p>
-    </hgroup>
-    <tabs.Tabs
-      id="joints"
-      aria-label="Joint"
-      items={Sample.all}
-      selected={bench.sample}
-      on.select={
-        tools.let_go()
-        bench.open(value)
-      }
-    >
-      view label(sample) { {sample.label} }
-    </tabs.Tabs>
-  </header>
 }

@@ -1,18 +1,83 @@
-// The joint that's on the bench, and what has been marked on it.
+// The joint that's on the bench, and what has been marked on it. Each joint's marks are saved in
+// the browser, and each has its own history.
+import json { Json }
+import storage
+import extra/undo { History }
 import ./rules/study { Study }
 import ./samples/samples { Sample }
+import ./tools
 
-pub var sample = Sample.elbow
-var studies = Map<Sample, Study>()
+// A joint that isn't here still has its example.
+data Saved is Json { studies: Map<Sample, Study> = Map() }
+
+live store =
+  storage.slot("studies", Saved {}, from_text: read_saved, on.outside_change: start_afresh())
+
+live last_opened = storage.slot("last-opened", Sample.elbow)
+
+// This is read only once, so that two tabs can show different joints.
+pub var sample = @last_opened.value
+var histories = Map<Sample, History<Study>>()
 
 pub live section = samples.drawing(@sample)
-pub live study = @studies.get(@sample) else samples.example(@sample)
+pub live study = study_of(@sample)
 pub live outcome = @study.outcome()
+pub live can_undo = @histories.get(@sample)?.can_undo() else false
+pub live can_redo = @histories.get(@sample)?.can_redo() else false
 
-pub fn open(chosen: Sample) { @sample = chosen }
+fn read_saved(text: Str) -> Saved? {
+  saved = try json.try_decode<Saved>(text)
+  if saved.studies.all((sample, study) => study.suits(samples.drawing(sample))) {
+    saved
+  } else {
+    none
+  }
+}
 
+// Another tab has saved something, which Undo or an open form would overwrite.
+fn start_afresh() {
+  @histories.clear()
+  tools.let_go()
+}
+
+pub fn study_of(joint: Sample) -> Study {
+  @store.value.studies.get(joint) else samples.example(joint)
+}
+
+pub fn open(chosen: Sample) {
+  tools.let_go()
+  @sample = chosen
+  @last_opened.set(chosen)
+}
+
+// Makes a change as one step that can be undone.
 pub fn change(make_change: fn(edit Study)) {
-  var changed = @study
+  before = copy @study
+  var changed = copy before
   make_change(edit changed)
-  @studies[@sample] = changed
+  if changed == before { return }
+
+  @histories.get_or_insert(@sample, History<Study>.new()).record(before)
+  save(changed)
+}
+
+pub fn replace_study(with_study: Study) {
+  tools.let_go()
+  change(study => study = with_study)
+}
+
+pub fn undo() { travel((history, study) => history.undo(edit study)) }
+pub fn redo() { travel((history, study) => history.redo(edit study)) }
+
+fn travel(take_step: fn(edit History<Study>, edit Study) -> Bool) {
+  tools.let_go()
+  var moved = copy @study
+  if edit @histories.get(@sample) is some(history) and take_step(edit history, edit moved) {
+    save(moved)
+  }
+}
+
+fn save(changed: Study) {
+  joint = @sample
+  @store.change(saved => saved.studies[joint] = copy changed)
 }

@@ -12,3 +12,10 @@ pub fn fill_limits(tab: BrowserTab, size: Str, over: Str, under: Str) {
   tab.type(css("#dimension-over"), over)
   tab.type(css("#dimension-under"), under)
 }
+
+// Gives the elbow's hub a new size. As it comes, that's 28.50, for a gap of −0.19 to 0.59.
+pub fn resize_hub(tab: BrowserTab, size: Str) {
+  press(tab, "Change B, Forearm hub")
+  tab.type(css("#dimension-size"), size)
+  tab.click("Save")
+}

@@ -1,4 +1,5 @@
 // The joints that can be marked up. Each one's example shows one thing that can happen to a chain.
+import json { Json }
 import ../rules/section { Section }
 import ../rules/study { Study }
 import ./elbow
@@ -10,6 +11,8 @@ pub table Sample | label: Str | title: Str {
   shoulder       | "Shoulder" | "Shoulder bearing block"
   gripper        | "Gripper"  | "Gripper slide"
 }
+
+pub Sample is Json
 
 pub table drawing(sample: Sample) -> Section {
   :elbow    => elbow.drawing()

@@ -1,0 +1,73 @@
+import test_tabs { css, open_tab }
+import ./steps { gap_label, press, resize_hub }
+
+with test_tabs
+
+const as_it_comes = "Gap −0.19 to 0.59"
+
+test "marks and the open joint outlast a reload" {
+  tab = open_tab("/")
+  resize_hub(tab, "28")
+  tab.click("Gripper")
+  tab.reload()
+  expect gap_label(tab) == "Gap: two chains"
+  tab.click("Elbow")
+  expect gap_label(tab) == "Gap 0.31 to 1.09"
+}
+
+test "each joint has its own history, and saving no change isn't a step" {
+  tab = open_tab("/")
+  resize_hub(tab, "28.5")
+  expect tab.is_disabled("Undo")
+  resize_hub(tab, "28")
+  tab.click("Shoulder")
+  expect tab.is_disabled("Undo")
+  tab.click("Elbow")
+  tab.press("ctrl+z")
+  expect gap_label(tab) == as_it_comes and tab.is_disabled("Undo")
+  press(tab, "Redo")
+  expect gap_label(tab) == "Gap 0.31 to 1.09" and tab.is_disabled("Redo")
+}
+
+test "starting over can be undone" {
+  tab = open_tab("/")
+  resize_hub(tab, "28")
+  tab.click("Start over")
+  tab.click("Clear all marks")
+  expect tab.count(css(".board .label, .board .touch")) == 0
+  tab.click("Start over")
+  tab.click("Restore the example")
+  expect gap_label(tab) == as_it_comes
+  press(tab, "Undo")
+  press(tab, "Undo")
+  expect gap_label(tab) == "Gap 0.31 to 1.09"
+}
+
+test "one tab can't undo or save over what another has done" {
+  first = open_tab("/")
+  second = open_tab("/")
+  resize_hub(first, "28")
+  press(first, "Change B, Forearm hub")
+  resize_hub(second, "28.2")
+  expect gap_label(first) == "Gap 0.11 to 0.89"
+  expect first.is_disabled("Undo") and first.count(css("dialog")) == 0
+  second.click("Gripper")
+  expect gap_label(first) == "Gap 0.11 to 0.89"
+}
+
+test "saved marks that don't suit the drawing are set aside" {
+  damaged = `{"studies":[["elbow",{"links":[{"span":{"left":0,"right":99},"tie":"touch"}]}]]}`
+  tab = open_tab("/")
+  tab.store(:local, "studies", damaged)
+  tab.reload()
+  expect gap_label(tab) == as_it_comes
+  resize_hub(tab, "28")
+  expect tab.stored(:local, "studies.unread") == damaged
+}
+
+test "the page goes on working when the browser won't save" {
+  tab = open_tab("/")
+  tab.set_storage_full(true)
+  resize_hub(tab, "28")
+  expect gap_label(tab) == "Gap 0.31 to 1.09"
+}
