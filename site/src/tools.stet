@@ -2,6 +2,7 @@
 import ./bench
 import ./rules/length { Length }
 import ./rules/links { Dimension, FaceId, Limits, Link, Span }
+import ./rules/mending { Missing }
 
 pub table Tool | label: Str       | first_hint: Str {
   touch        | "Touching faces" | "Press a ring where two faces touch. Press it again if they don't."
@@ -72,6 +73,14 @@ pub fn start_dimension(span: Span) {
   name = if left == right { left.name } else { "{left.name} to {right.name.lower_ascii()}" }
   let_go()
   @draft = Draft { span, name, limits: Limits { size, over: error, under: min(error, size / 2) } }
+}
+
+pub fn supply(missing: Missing) {
+  let_go()
+  match missing {
+    :touch(span) => bench.change(study => if not study.has_touch(span) { study.toggle_touch(span) })
+    :dimension(span) => start_dimension(span)
+  }
 }
 
 pub fn edit_dimension(span: Span, dimension: Dimension) {

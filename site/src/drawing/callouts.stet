@@ -1,6 +1,7 @@
 // Works out what's written round a section, and where.
 import ../rules/length
 import ../rules/links { Dimension, Link, Span }
+import ../rules/mending
 import ../rules/roles { Role, role_of }
 import ../rules/section { Section, Side }
 import ../rules/shares
@@ -13,7 +14,7 @@ pub const sheet_right = 816
 
 const lane_height = 38
 
-pub type Subject = dimension(Dimension) | gap
+pub type Subject = dimension(Dimension) | gap | missing
 
 // A line between two faces, and its label. `y` is the line's height on the sheet.
 pub data Callout {
@@ -26,11 +27,24 @@ pub data Callout {
   y: Int = 0,
 }
 
-pub data Layout { callouts: List<Callout>, top: Int, bottom: Int }
+pub data Layout { callouts: List<Callout>, missing_touches: List<Span>, top: Int, bottom: Int }
 
 pub fn lay_out(section: Section, study: Study, outcome: Outcome?) -> Layout {
   var callouts = study.links.filter_map(link => for_dimension(link, section, outcome))
   if study.gap is some(gap) { callouts.push(for_gap(gap.span, outcome)) }
+
+  var missing_touches = List<Span>()
+  for missing in mending.suggest(section, study) {
+    match missing {
+      :touch(span) => missing_touches.push(span)
+      :dimension(span) => callouts.push(Callout {
+        subject: :missing,
+        span,
+        label: "Missing?",
+        side: side_for(span, section),
+      })
+    }
+  }
 
   // Short lines go nearest the parts, so that fewer lines cross.
   callouts.sort_by(callout => section.width_of(callout.span))
@@ -40,6 +54,7 @@ pub fn lay_out(section: Section, study: Study, outcome: Outcome?) -> Layout {
     top: (above.map(it => it.y).min() else section.top() - 22) - 38,
     bottom: (below.map(it => it.y).max() else section.bottom() + 42) + 18,
     callouts: above + below,
+    missing_touches,
   }
 }
 
@@ -56,6 +71,8 @@ fn stack_up(
   callouts
 }
 
+fn side_for(span: Span, section: Section) -> Side { section.part_of(span.left).dimensions_go }
+
 fn for_dimension(link: Link, section: Section, outcome: Outcome?) -> Callout? {
   dimension = try link.dimension()
   share = major_share(link, outcome)
@@ -64,7 +81,7 @@ fn for_dimension(link: Link, section: Section, outcome: Outcome?) -> Callout? {
     subject: :dimension(dimension),
     span: link.span,
     label: "{dimension.limits.text()}{suffix}",
-    side: section.part_of(link.span.left).dimensions_go,
+    side: side_for(link.span, section),
     role: role_of(link, outcome),
     is_major: share is not none,
   }

@@ -4,7 +4,7 @@ import ../rules/section { Section }
 import ../rules/stack { Outcome }
 import ../rules/study { Study }
 import ./callouts { Layout, sheet_left, sheet_right }
-import ./marks { CalloutLabel, CalloutLine, GapMark, TouchMark }
+import ./marks { CalloutLabel, CalloutLine, GapMark, MissingTouch, TouchMark }
 import ./parts { PartNames, Parts }
 
 pub view Drawing(
@@ -29,6 +29,7 @@ pub view Drawing(
       }
     }
     for i, callout in layout.callouts key i { <CalloutLabel callout={callout} section={section}/> }
+    for i, span in layout.missing_touches key i { <MissingTouch span={span} section={section}/> }
     children()
   </svg>
 }

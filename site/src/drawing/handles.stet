@@ -16,6 +16,9 @@ pub view Handles(section: Section, layout: Layout) {
       }
     } else {
       for id, face in section.faces key id { <FaceHandle id={id} face={face}/> }
+      for span in layout.missing_touches key (span.left, span.right) {
+        <MissingTouchHandle span={span} section={section}/>
+      }
     }
   </g>
 }
@@ -51,7 +54,7 @@ view TouchRing(span: Span, section: Section) {
   is_marked = bench.study.has_touch(span)
 
   <Pressable
-    label="{section.faces[span.left].name} touches {section.faces[span.right].name}"
+    label={section.describe_touch(span)}
     is_pressed={is_marked}
     transform="translate({x} {y})"
     on.press={bench.change(study => study.toggle_touch(span))}
@@ -61,16 +64,39 @@ view TouchRing(span: Span, section: Section) {
   </Pressable>
 }
 
-view LabelHandle(callout: Callout, section: Section) {
-  :dimension(dimension) = callout.subject else return
+view MissingTouchHandle(span: Span, section: Section) {
+  (x, y) = touch_point(span, section)
 
   <Pressable
-    label="Change {dimension.letter()}, {dimension.name}"
+    label="Mark that {section.describe_touch(span)}"
+    transform="translate({x} {y})"
+    on.press={tools.supply(:touch(span))}
+  >
+    <circle class="target outline" r="11"/>
+  </Pressable>
+}
+
+view LabelHandle(callout: Callout, section: Section) {
+  label = match callout.subject {
+    :dimension(dimension) => "Change {dimension.letter()}, {dimension.name}"
+    :missing => "Add a dimension from {section.describe_span(callout.span)}"
+    :gap => return
+  }
+
+  <Pressable
+    label={label}
     transform="translate({callout.label_left(section)} {callout.label_y()})"
-    on.press={tools.edit_dimension(callout.span, dimension)}
+    on.press={open_form(callout)}
   >
     <rect class="target outline" y="-12" width={callout.label_width()} height="24" rx="12"/>
   </Pressable>
+}
+
+fn open_form(callout: Callout) {
+  match callout.subject {
+    :dimension(dimension) => tools.edit_dimension(callout.span, dimension)
+    else => tools.start_dimension(callout.span)
+  }
 }
 
 // SVG has no buttons of its own.

@@ -1,8 +1,9 @@
 .of-gap { --role: var(--gap-color); }
+.of-missing { --role: var(--fault); --weight: 2; }
 
 .extension { fill: none; stroke: var(--role); stroke-width: 0.8; opacity: 0.7; }
 .shaft { stroke: var(--role); stroke-width: calc(var(--weight, 1) * 1.1px); }
-.role-second_only .shaft { stroke-dasharray: 7 3; }
+:is(.role-second_only, .of-missing) .shaft { stroke-dasharray: 7 3; }
 .end { fill: var(--role); }
 
 .label rect { fill: var(--paper); }
@@ -17,6 +18,8 @@
 
 .touch { fill: var(--ink); stroke: var(--paper); stroke-width: 3; stroke-linejoin: round; paint-order: stroke; }
 .touch:not(.role-opens, .role-closes) { fill: var(--role); }
+.missing-touch circle, .label.of-missing rect { fill: var(--paper); stroke: var(--fault); stroke-width: 1.6; stroke-dasharray: 4 2.5; }
+.missing-touch text { fill: var(--fault); font-size: 13px; font-weight: 700; text-anchor: middle; dominant-baseline: central; }
 
 .gap rect { fill: var(--gap-color); opacity: 0.2; }
 .gap path { stroke: var(--gap-color); stroke-width: 3.5; }

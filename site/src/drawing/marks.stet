@@ -2,14 +2,17 @@
 import ../rules/links { Span }
 import ../rules/roles { Role }
 import ../rules/section { Face, Point, Section }
-import ./callouts { Callout, letter_width }
+import ./callouts { Callout, Subject, letter_width }
 
 // A dimension in the chain has one arrowhead, which points the way that the chain crosses it.
 pub view CalloutLine(callout: Callout, section: Section) {
   (left, right) = (section.faces[callout.span.left], section.faces[callout.span.right])
   y = callout.y
 
-  <g class="line {kind_of(callout)} role-{callout.role.name}" data-span="{left.x} {right.x}">
+  <g
+    class="line {kind_of(callout.subject)} role-{callout.role.name}"
+    data-span="{left.x} {right.x}"
+  >
     <path class="extension" d="{extension(left, callout)}{extension(right, callout)}"/>
     <path class="shaft" d="M{left.x} {y}H{right.x}"/>
     if callout.role == :opens {
@@ -25,9 +28,10 @@ pub view CalloutLine(callout: Callout, section: Section) {
   </g>
 }
 
-table kind_of(callout: Callout) -> Literal {
-  Callout { subject: :gap, .. } => "of-gap"
-  else                          => "of-dimension"
+table kind_of(subject: Subject) -> Literal {
+  :dimension(_) => "of-dimension"
+  :gap          => "of-gap"
+  :missing      => "of-missing"
 }
 
 // A thin line that carries a face out to its callout.
@@ -48,7 +52,7 @@ pub view CalloutLabel(callout: Callout, section: Section) {
   width = callout.label_width()
 
   <g
-    class="label {kind_of(callout)} role-{callout.role.name}"
+    class="label {kind_of(callout.subject)} role-{callout.role.name}"
     class.major={callout.is_major}
     transform="translate({callout.label_left(section)} {callout.label_y()})"
   >
@@ -75,6 +79,12 @@ pub view TouchMark(span: Span, role: Role, section: Section) {
   (x, y) = touch_point(span, section)
 
   <path class="touch role-{role.name}" transform="translate({x} {y})" d="M-7-6L7 6V-6L-7 6Z"/>
+}
+
+pub view MissingTouch(span: Span, section: Section) {
+  (x, y) = touch_point(span, section)
+
+  <g class="missing-touch" transform="translate({x} {y})"><circle r="10"/><text>"?"</text></g>
 }
 
 // Colors the gap's two faces, and the space between them if they look at each other.

@@ -3,12 +3,19 @@ import ../bench
 import ../rules/stack { Stack }
 import ../rules/study { Gap }
 import ./chart { Chart }
+import ./trouble { Broken, Competing, NoGap }
 import ./verdict { Figures, Headline }
 
 pub view Answer() {
-  <aside class="answer" aria-label="Answer">
-    if bench.study.gap is some(gap) and bench.outcome is some(:solved(stack)) {
-      <Solved stack={stack} gap={gap}/>
+  <aside class="answer" aria-label="Answer" tabindex="-1">
+    if bench.study.gap is some(gap) and bench.outcome is some(outcome) {
+      match outcome {
+        :solved(stack) => <Solved stack={stack} gap={gap}/>
+        :broken(_, _) => <Broken/>
+        :competing(first, second) => <Competing first={first} second={second}/>
+      }
+    } else {
+      <NoGap/>
     }
   </aside>
 }

@@ -86,6 +86,14 @@ pub fn Section.face_named(self, name: Str) -> FaceId {
 
 pub fn Section.part_of(self, face: FaceId) -> read Part { @parts[@faces[face].part] }
 
+pub fn Section.describe_touch(self, span: Span) -> Text {
+  "{@faces[span.left].name} touches {@faces[span.right].name}"
+}
+
+pub fn Section.describe_span(self, span: Span) -> Text {
+  "{@faces[span.left].name} to {@faces[span.right].name}"
+}
+
 pub fn Section.width_of(self, span: Span) -> Int { @faces[span.right].x - @faces[span.left].x }
 
 pub fn Section.modeled_size(self, span: Span) -> Int {
