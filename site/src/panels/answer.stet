@@ -2,9 +2,11 @@
 import ../bench
 import ../rules/stack { Stack }
 import ../rules/study { Gap }
+import ./advice { Advice }
 import ./chart { Chart }
 import ./trouble { Broken, Competing, NoGap }
 import ./verdict { Figures, Headline }
+import ./wanted { WantedFields }
 
 pub view Answer() {
   <aside class="answer" aria-label="Answer" tabindex="-1">
@@ -23,10 +25,12 @@ pub view Answer() {
 view Solved(stack: Stack, gap: Gap) {
   <Headline stack={stack} gap={gap} section={bench.section}/>
   <Figures stack={stack}/>
+  <WantedFields wanted={gap.wanted} key={(bench.sample, gap.span)}/>
   if stack.spread() > 0 {
     <section>
       <h3>"How the errors add up"</h3>
       <Chart stack={stack} wanted={gap.wanted}/>
     </section>
   }
+  <Advice stack={stack} wanted={gap.wanted}/>
 }

@@ -1,4 +1,5 @@
 // Turns what someone typed into limits, or says what's wrong with it.
+import ./fit { Wanted }
 import ./length { Length }
 import ./links { Limits }
 
@@ -51,9 +52,26 @@ fn unsigned(typed: Str, signs: [Str]) -> Text {
   typed
 }
 
-pub const how_to_write =
-  "Give millimetres from 0 to 10000, such as 0.25, with up to three decimals."
+const how_to_write = "Give millimetres from 0 to 10000, such as 0.25, with up to three decimals."
 
 fn read_field(field: Field, typed: Str) -> Length {
   length.read(typed) else fail Mistake { field, message: how_to_write }
+}
+
+pub data BadRange { message: Text }
+
+// A blank sets no limit, though a gap is never wanted below 0.
+pub fn read_wanted(typed_least: Str, typed_most: Str) -> Wanted {
+  least = read_bound(typed_least) else 0
+  most = read_bound(typed_most)
+  if least > (most else least) {
+    fail BadRange { message: "The smaller gap has to come first." }
+  }
+
+  Wanted { least, most }
+}
+
+fn read_bound(typed: Str) -> Length? {
+  if typed.is_blank() { return none }
+  some(length.read(typed) else fail BadRange { message: how_to_write })
 }

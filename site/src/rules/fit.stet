@@ -63,3 +63,8 @@ pub fn resized(limits: Limits, opens: Bool, by: Int) -> Limits? {
   if size <= limits.under { return none }
   Limits { ..limits, size }
 }
+
+pub fn Wanted.text(self) -> Text {
+  most = @most else return "{length.show(@least)} mm or more"
+  "{length.show(@least)} to {length.show(most)} mm"
+}

@@ -29,9 +29,7 @@ pub fn suggest(section: Section, study: Study) -> List<Missing> {
 }
 
 fn unmarked_way(section: Section, span: Span, gap: Span) -> Way? {
-  if section.faces[span.left].part == section.faces[span.right].part {
-    return Way { span, cost: 3, missing: :dimension(span) }
-  }
+  if section.owner_of(span) is not none { return Way { span, cost: 3, missing: :dimension(span) } }
 
   if span == gap or not section.can_touch(span) { return none }
 

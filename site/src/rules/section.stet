@@ -86,6 +86,11 @@ pub fn Section.face_named(self, name: Str) -> FaceId {
 
 pub fn Section.part_of(self, face: FaceId) -> read Part { @parts[@faces[face].part] }
 
+// The part that has both faces, if there is one.
+pub fn Section.owner_of(self, span: Span) -> read Part? {
+  if @faces[span.left].part == @faces[span.right].part { @part_of(span.left) } else { none }
+}
+
 pub fn Section.describe_touch(self, span: Span) -> Text {
   "{@faces[span.left].name} touches {@faces[span.right].name}"
 }

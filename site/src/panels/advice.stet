@@ -1,0 +1,69 @@
+// Says what would put a gap right, and offers to do it.
+import ../bench
+import ../rules/chain { Step }
+import ../rules/fit { Wanted }
+import ../rules/length { show }
+import ../rules/links { Dimension }
+import ../rules/roles { role_in_chain }
+import ../rules/shares
+import ../rules/stack { Stack }
+import ./letter { Letter }
+
+const most_offers = 3
+
+pub view Advice(stack: Stack, wanted: Wanted) {
+  match fit.remedy(stack.tightest, stack.loosest, wanted) {
+    :nothing => {}
+    :move_gap(by) => <Resizing stack={stack} by={by}/>
+    :cut_errors(by) => <Tightening stack={stack} by={by}/>
+  }
+}
+
+view Resizing(stack: Stack, by: Int) {
+  offers = shares.ranked(stack).filter_map(step => offer_for(step, by))
+
+  <section class="advice">
+    <h3>
+      if by > 0 { "Open the gap by {show(by)} mm" } else { "Close the gap by {show(-by)} mm" }
+    </h3>
+    if offers.is_empty() {
+      <p>"No one printed part in the chain can take all of that, so look at the others."</p>
+    } else {
+      <p>"Any one of these reprints would do it."</p>
+    }
+    for offer in offers[..min(offers.size, most_offers)] key offer.step.at {
+      <button
+        class="offer"
+        aria-label="Make {offer.resized.letter()} {show(offer.resized.limits.size)} mm"
+        on.click={bench.change(study => study.change_dimension(offer.resized))}
+      >
+        <Letter dimension={offer.resized} role={role_in_chain(offer.step)}/>
+        <span class="name">{offer.resized.name}</span>
+        <span>"{show(offer.was)} → " <b>{show(offer.resized.limits.size)}</b></span>
+      </button>
+    }
+  </section>
+}
+
+data Offer { step: Step, was: Int, resized: Dimension }
+
+// Only a dimension of a single printed part is the maker's to change.
+fn offer_for(step: Step, by: Int) -> Offer? {
+  dimension = try step.link.dimension()
+  if bench.section.owner_of(step.link.span)?.material != :printed { return none }
+  limits = try fit.resized(dimension.limits, step.is_rightward, by)
+  Offer { step, was: dimension.limits.size, resized: Dimension { ..dimension, limits } }
+}
+
+view Tightening(stack: Stack, by: Int) {
+  majors = shares.ranked(stack).filter(step => shares.is_major(step, stack))
+  letters = majors.filter_map(step => step.link.dimension()?.letter())
+
+  <section class="advice">
+    <h3>"Cut the errors by {show(by)} mm"</h3>
+    <p>
+      "They add up to {show(stack.spread())} mm, and you've allowed {show(stack.spread() - by)} mm, "
+      "so no change of size will be enough. Start with {letters.join(", ")}."
+    </p>
+  </section>
+}

@@ -1,0 +1,64 @@
+import test_tabs { BrowserTab, css, open_tab }
+import ../steps { extremes, press, resize_hub }
+
+with test_tabs
+
+fn want(tab: BrowserTab, bound: Str, typed: Str) {
+  tab.type("{bound} gap wanted", typed)
+  tab.press("enter")
+}
+
+fn verdict(tab: BrowserTab) -> List<Text> { tab.texts(css(".answer .verdict > *")) }
+
+test "each reprint that's offered makes the elbow fit" {
+  tab = open_tab("/")
+  expect tab.texts(css(".advice h3")) == ["Open the gap by 0.29 mm"]
+  expect tab.texts(css(".offer b")) == ["40.29", "28.21", "3.71"]
+  press(tab, each("Make A 40.29 mm", "Make B 28.21 mm", "Make C 3.71 mm"))
+  expect extremes(tab) == ["0.10 mm", "0.59 mm", "0.88 mm"]
+  expect verdict(tab)[0] == "It fits" and tab.count(css(".advice")) == 0
+}
+
+test "the verdict says by how much a gap misses" {
+  tab = open_tab("/")
+  resize_hub(tab, "28")
+  expect verdict(tab)
+    == ["It can be too loose", "At the loosest, the gap is 0.09 mm more than you want."]
+  expect tab.texts(css(".advice h3")) == ["Close the gap by 0.09 mm"]
+  resize_hub(tab, "28.25")
+  expect verdict(tab)
+    == ["It can be too tight", "At the tightest, the gap is 0.04 mm less than you want."]
+  resize_hub(tab, "29.5")
+  expect verdict(tab) == ["It always binds", "Even at the loosest, the faces overlap by 0.41 mm."]
+}
+
+test "a bought part is never offered for resizing" {
+  tab = open_tab("/")
+  tab.click("Gripper")
+  press(tab, "Remove G")
+  want(tab, "Smallest", "0.2")
+  expect tab.texts(css(".offer .name")) == ["Slot width", "Finger foot"]
+}
+
+test "when the errors are wider than what's wanted, no size is offered" {
+  tab = open_tab("/")
+  want(tab, "Largest", "0.6")
+  expect tab.texts(css(".advice > *")) == [
+    "Cut the errors by 0.28 mm",
+    "They add up to 0.78 mm, and you've allowed 0.50 mm, so no change of size will be enough. Start with A, B.",
+  ]
+
+  want(tab, "Largest", "")
+  expect tab.texts(css(".advice h3")) == ["Open the gap by 0.29 mm"]
+}
+
+test "a range that's backward is held until it's mended, and Undo puts the fields back" {
+  tab = open_tab("/")
+  want(tab, "Smallest", "2")
+  expect tab.is_visible("The smaller gap has to come first. The answer still uses 0.10 to 1.00 mm.")
+  want(tab, "Largest", "3")
+  expect tab.count(css(".answer [role=alert]")) == 0
+  expect tab.texts(css(".advice h3")) == ["Open the gap by 2.19 mm"]
+  press(tab, "Undo")
+  expect (tab.value("Smallest gap wanted"), tab.value("Largest gap wanted")) == ("0.10", "1.00")
+}
