@@ -40,3 +40,15 @@
 .verdict.good { --tone: light-dark(#12733c, #6fdc9a); }
 .verdict h2 { margin: 0; color: var(--tone); font-size: 1.5rem; }
 .verdict p { margin: 0; font-size: 0.9rem; }
+
+span.major { padding: 0.05rem 0.4rem; border-radius: 1rem; background: var(--highlight); color: var(--ink); }
+
+.named { display: flex; align-items: center; gap: 0.5rem; }
+.named small { display: block; color: var(--muted-foreground); font-size: 0.75rem; font-weight: 400; }
+.named > * { min-width: 0; }
+.named { white-space: normal; overflow-wrap: break-word; }
+.sum tr:has(.total) { --row-background: var(--muted); }
+
+@media (width < 62rem) {
+  .workspace { grid-template-columns: minmax(0, 1fr); }
+}

@@ -5,6 +5,7 @@ import ./bench
 import ./drawing/parts { Hatches }
 import ./panels/answer { Answer }
 import ./panels/board { Board }
+import ./panels/details { Details }
 import ./panels/editor { Editor }
 import ./panels/masthead { Masthead }
 import ./tools
@@ -34,6 +35,7 @@ view Page() {
       <tabs.Panel id="joints" class="workspace">
         <Board/>
         <Answer/>
+        <Details/>
       </tabs.Panel>
     </main>
     if tools.draft is some(draft) { <Editor draft={draft}/> }

@@ -75,7 +75,7 @@ fn side_for(span: Span, section: Section) -> Side { section.part_of(span.left).d
 
 fn for_dimension(link: Link, section: Section, outcome: Outcome?) -> Callout? {
   dimension = try link.dimension()
-  share = major_share(link, outcome)
+  share = shares.major_percent(link, outcome)
   suffix = share.map(percent => " · {percent}%") else ""
   Callout {
     subject: :dimension(dimension),
@@ -84,17 +84,6 @@ fn for_dimension(link: Link, section: Section, outcome: Outcome?) -> Callout? {
     side: side_for(link.span, section),
     role: role_of(link, outcome),
     is_major: share is not none,
-  }
-}
-
-// The link's percentage of the spread, if it's one of the biggest contributors.
-fn major_share(link: Link, outcome: Outcome?) -> Int? {
-  some(:solved(stack)) = outcome else return none
-  step = try stack.steps.first_where(step => step.link == link)
-  if shares.is_major(step, stack) {
-    shares.percent(shares.spread_of(step), stack.spread())
-  } else {
-    none
   }
 }
 

@@ -4,6 +4,7 @@ import ../bench
 import ../drawing/callouts
 import ../drawing/drawing { Drawing }
 import ../drawing/handles { Handles }
+import ../drawing/legend { Legend }
 import ../tools { Tool }
 
 pub view Board() {
@@ -32,6 +33,7 @@ pub view Board() {
         <Handles section={bench.section} layout={@layout}/>
       </Drawing>
     </Zoomable>
+    <Legend outcome={bench.outcome}/>
   </section>
 }
 

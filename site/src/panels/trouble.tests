@@ -8,7 +8,7 @@ test "the missing spacer is shown on the drawing, and can be added from there" {
   tab.click("Shoulder")
   expect tab.texts(css(".answer h2")) == ["The chain is broken"] and extremes(tab) == []
   expect tab.attribute(css(".board .line.of-missing"), "data-span") == "340 490"
-  press(tab, "Add a dimension from Spacer, left face to Spacer, right face")
+  press(tab, "Add a dimension from Spacer, left face to right face")
   tab.click(css("dialog .primary"))
   expect gap_label(tab) == "Gap 0.00 to 1.09" and tab.count(css(".board .of-missing")) == 0
   expect tab.is_visible("At the tightest, the faces meet with nothing to spare.")

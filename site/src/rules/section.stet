@@ -33,6 +33,7 @@ pub data Band { top: Int, bottom: Int }
 pub data Face {
   part: Size,
   name: Text,
+  name_in_part: Text,
   facing: Facing,
   x: Int,
   modeled_at: Length,
@@ -52,6 +53,7 @@ pub fn Section.new(take parts: List<Part>) -> Section {
       faces.push(Face {
         part: at,
         name: "{part.name}, {face.name}",
+        name_in_part: face.name,
         facing: face.facing,
         x: face.x,
         modeled_at: face.modeled_at,
@@ -96,7 +98,8 @@ pub fn Section.describe_touch(self, span: Span) -> Text {
 }
 
 pub fn Section.describe_span(self, span: Span) -> Text {
-  "{@faces[span.left].name} to {@faces[span.right].name}"
+  (left, right) = (@faces[span.left], @faces[span.right])
+  "{left.name} to {if left.part == right.part { right.name_in_part } else { right.name }}"
 }
 
 pub fn Section.width_of(self, span: Span) -> Int { @faces[span.right].x - @faces[span.left].x }

@@ -1,6 +1,7 @@
 // Says how much of a gap's spread comes from each dimension, and which are worth discussing first.
 import ./chain { Step }
-import ./stack { Stack, term }
+import ./links { Link }
+import ./stack { Outcome, Stack, term }
 
 pub fn spread_of(step: Step) -> Int {
   claim result == term(step, :loosest) - term(step, :tightest)
@@ -33,6 +34,13 @@ pub fn is_major(step: Step, stack: Stack) -> Bool {
 pub proof fn larger_errors_are_marked_first(stack: Stack, small: Step, large: Step) {
   require spread_of(small) <= spread_of(large)
   claim if is_major(small, stack) { is_major(large, stack) }
+}
+
+// The link's percentage of the spread, if it's one of the biggest contributors.
+pub fn major_percent(link: Link, outcome: Outcome?) -> Int? {
+  some(:solved(stack)) = outcome else return none
+  step = try stack.steps.first_where(step => step.link == link)
+  if is_major(step, stack) { percent(spread_of(step), stack.spread()) } else { none }
 }
 
 // A whole percentage, rounded to the nearest.

@@ -1,0 +1,43 @@
+// The tables under the drawing.
+import icons { Icon }
+import ../bench
+import ../rules/links { Link }
+import ../tools
+import ./dimensions { DimensionTable }
+import ./sum { SumTable }
+
+pub view Details() {
+  <div class="details">
+    <section>
+      <h2>"Dimensions"</h2>
+      <p>"All that's on the drawing, in millimetres."</p>
+      <DimensionTable
+        study={bench.study}
+        outcome={bench.outcome}
+        section={bench.section}
+        last_title="Change"
+      >
+        view last_cell(link) { <ChangeButton link={link}/> }
+      </DimensionTable>
+    </section>
+    if bench.outcome is some(:solved(stack)) {
+      <section>
+        <h2>"The sum"</h2>
+        <p>"Round the chain, adding to the right and subtracting to the left."</p>
+        <SumTable stack={stack}/>
+      </section>
+    }
+  </div>
+}
+
+view ChangeButton(link: Link) {
+  dimension = link.dimension() else return
+
+  <button
+    class="ghost icon small"
+    aria-label="Change {dimension.letter()}"
+    on.click={tools.edit_dimension(link.span, dimension)}
+  >
+    <Icon name={icons.pencil}/>
+  </button>
+}
