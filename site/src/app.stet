@@ -33,7 +33,7 @@ view Page() {
     <Masthead/>
     <main>
       <tabs.Panel id="joints" class="workspace">
-        <Board/>
+        <Board key={bench.sample}/>
         <Answer/>
         <Details/>
       </tabs.Panel>

@@ -5,7 +5,7 @@ import ../rules/mending
 import ../rules/roles { Role, role_of }
 import ../rules/section { Section, Side }
 import ../rules/shares
-import ../rules/stack { Outcome }
+import ../rules/stack { Case, Outcome, size_in }
 import ../rules/study { Study }
 import ./lanes { Extent }
 
@@ -118,4 +118,27 @@ fn Callout.extent(self, section: Section) -> Extent {
     left: min(section.faces[@span.left].x, @label_left(section) - 4),
     right: max(section.faces[@span.right].x, @label_left(section) + @label_width() + 4),
   }
+}
+
+// At an extreme, the chain's labels give the sizes that lead to it. Those are shorter than the
+// usual labels, so they fit the same lanes.
+pub fn Layout.relabeled(take self, outcome: Outcome?, case: Case) -> Layout {
+  some(:solved(stack)) = outcome else return self
+  if case == :as_designed { return self }
+
+  for edit callout in @callouts {
+    match callout.subject {
+      :gap => callout.label = "Gap {length.show(stack.gap(case))}"
+      :dimension(dimension) if callout.role != :unused =>
+        callout.label = label_at_limit(dimension, callout.role == :opens, case)
+      else => {}
+    }
+  }
+
+  self
+}
+
+fn label_at_limit(dimension: Dimension, opens: Bool, case: Case) -> Text {
+  limit = if opens == (case == :loosest) { "max" } else { "min" }
+  "{length.show(size_in(dimension.limits, opens, case))} {limit}"
 }

@@ -44,7 +44,7 @@ fn extension(face: Face, callout: Callout) -> Text {
 
 // Where there's no room between the faces, the arrowhead points in from outside.
 fn arrowhead(tip: Int, y: Int, inward: Int, room: Int) -> Text {
-  tail = tip + 11 * if room < 24 { -inward } else { inward }
+  tail = tip + 11 * if 0 <= room < 24 { -inward } else { inward }
   "M{tip} {y}L{tail} {y - 4}V{y + 4}Z"
 }
 

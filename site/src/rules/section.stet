@@ -40,13 +40,16 @@ pub data Face {
   bands: List<Band>,
 }
 
-// A face's id is its position in `faces`. So a span's left face is never drawn on the right.
+// A face's id is its position in `faces`.
 pub type Section { pub readonly parts: List<Part>, pub readonly faces: List<Face> }
-  claim every later in 0..@faces.size {
-    every earlier in 0..later { @faces[earlier].x <= @faces[later].x }
-  }
 
 pub fn Section.new(take parts: List<Part>) -> Section {
+  // A span's left face is never drawn on the right, and that's what gives a dimension its
+  // direction.
+  claim every later in 0..result.faces.size {
+    every earlier in 0..later { result.faces[earlier].x <= result.faces[later].x }
+  }
+
   var faces = List<Face>()
   for at, part in parts {
     for face in part.faces {
@@ -80,6 +83,20 @@ fn bands_at(part: Part, x: Int) -> List<Band> {
   }
 
   bands.sorted_by(band => band.top)
+}
+
+// A copy to draw, in which each point of each part has been moved sideways.
+pub fn Section.redrawn(take self, move: fn(Size, Int) -> Int) -> Section {
+  for edit face in @faces { face.x = move(face.part, face.x) }
+  for at, edit part in @parts {
+    part.label_at.0 = move(at, part.label_at.0)
+    for edit ball in part.balls { ball.0 = move(at, ball.0) }
+    for edit outline in part.outlines {
+      for edit point in outline { point.0 = move(at, point.0) }
+    }
+  }
+
+  self
 }
 
 pub fn Section.face_named(self, name: Str) -> FaceId {
