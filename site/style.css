@@ -52,3 +52,10 @@ span.major { padding: 0.05rem 0.4rem; border-radius: 1rem; background: var(--hig
 @media (width < 62rem) {
   .workspace { grid-template-columns: minmax(0, 1fr); }
 }
+
+/* On paper there's only the sheet. */
+@media print {
+  :root { --paper: white; --background: white; color-scheme: light !important; }
+  .app { max-width: none; padding: 0; }
+  .app > header, .app > main { display: none; }
+}

@@ -8,6 +8,7 @@ import ./panels/board { Board }
 import ./panels/details { Details }
 import ./panels/editor { Editor }
 import ./panels/masthead { Masthead }
+import ./panels/sheet { Sheet }
 import ./tools
 
 type Shortcut = undo | redo | let_go
@@ -38,6 +39,7 @@ view Page() {
         <Details/>
       </tabs.Panel>
     </main>
+    <Sheet/>
     if tools.draft is some(draft) { <Editor draft={draft}/> }
     <Hatches/>
     <tooltips.Tooltips/>

@@ -19,6 +19,9 @@ live last_opened = storage.slot("last-opened", Sample.elbow)
 pub var sample = @last_opened.value
 var histories = Map<Sample, History<Study>>()
 
+// Whether the latest step in the history was typing in the notes.
+var is_typing = false
+
 pub live section = samples.drawing(@sample)
 pub live study = study_of(@sample)
 pub live outcome = @study.outcome()
@@ -37,6 +40,7 @@ fn read_saved(text: Str) -> Saved? {
 // Another tab has saved something, which Undo or an open form would overwrite.
 fn start_afresh() {
   @histories.clear()
+  @is_typing = false
   tools.let_go()
 }
 
@@ -46,6 +50,7 @@ pub fn study_of(joint: Sample) -> Study {
 
 pub fn open(chosen: Sample) {
   tools.let_go()
+  @is_typing = false
   @sample = chosen
   @last_opened.set(chosen)
 }
@@ -59,6 +64,13 @@ pub fn change(make_change: fn(edit Study)) {
 
   @histories.get_or_insert(@sample, History<Study>.new()).record(before)
   save(changed)
+}
+
+// A run of typing is saved at each key, and undone as one step.
+pub fn write_notes(notes: Str) {
+  if notes == @study.notes { return }
+  if @is_typing { save(Study { ..@study, notes }) } else { change(study => study.notes = notes) }
+  @is_typing = true
 }
 
 pub fn replace_study(with_study: Study) {
@@ -78,6 +90,7 @@ fn travel(take_step: fn(edit History<Study>, edit Study) -> Bool) {
 }
 
 fn save(changed: Study) {
+  @is_typing = false
   joint = @sample
   @store.change(saved => saved.studies[joint] = copy changed)
 }

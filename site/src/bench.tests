@@ -71,3 +71,16 @@ test "the page goes on working when the browser won't save" {
   resize_hub(tab, "28")
   expect gap_label(tab) == "Gap 0.31 to 1.09"
 }
+
+test "a run of typing in the notes is kept, and undone as one step" {
+  notes = "Notes for whoever makes the parts"
+  tab = open_tab("/")
+  resize_hub(tab, "28")
+  tab.type(notes, "PETG")
+  tab.type(notes, "PETG, please")
+  press(tab, "Undo")
+  expect tab.value(notes) == "" and gap_label(tab) == "Gap 0.31 to 1.09"
+  press(tab, "Redo")
+  tab.reload()
+  expect tab.value(notes) == "PETG, please"
+}

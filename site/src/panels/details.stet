@@ -19,6 +19,15 @@ pub view Details() {
       >
         view last_cell(link) { <ChangeButton link={link}/> }
       </DimensionTable>
+      <label class="notes">
+        "Notes for whoever makes the parts"
+        <textarea
+          placeholder="These are printed with the drawing."
+          maxlength="1000"
+          value={bench.study.notes}
+          on.input={bench.write_notes(value)}
+        ></textarea>
+      </label>
     </section>
     if bench.outcome is some(:solved(stack)) {
       <section>

@@ -42,6 +42,9 @@ pub view Masthead() {
         <Icon name={icons.redo_2}/>
       </button>
       <StartOver/>
+      <button class="primary" on.click={Window.print()}>
+        <Icon name={icons.printer}/>"Print drawing"
+      </button>
     </div>
   </header>
 }

@@ -1,0 +1,80 @@
+// The marked drawing that goes to whoever makes the parts. It shows only on paper, and is drawn
+// afresh there, so zooming or posing the one on the screen can't change it.
+import locale
+import ../bench
+import ../drawing/callouts
+import ../drawing/drawing { Drawing }
+import ../drawing/legend { Legend }
+import ./dimensions { DimensionTable }
+import ./verdict { Figures, Headline }
+
+pub view Sheet() {
+  <article class="paper">
+    <TitleBlock/>
+    <div class="frame">
+      <Drawing
+        section={bench.section}
+        study={bench.study}
+        outcome={bench.outcome}
+        layout={callouts.lay_out(bench.section, bench.study, bench.outcome)}
+        role="img"
+        aria-label="Marked drawing"
+      />
+      <Legend outcome={bench.outcome}/>
+    </div>
+    <Result/>
+    <DimensionTable
+      study={bench.study}
+      outcome={bench.outcome}
+      section={bench.section}
+      last_title="Measured"
+    >
+      view last_cell(_) { <span class="blank"></span> }
+    </DimensionTable>
+    if not bench.study.notes.is_blank() {
+      <p class="notes"><b>"Notes: "</b> {bench.study.notes}</p>
+    }
+  </article>
+}
+
+view TitleBlock() {
+  var today = locale.local_date(Clock.now())
+
+  // The page may have been open for days.
+  task keep_the_date {
+    loop {
+      await Window.wait_for(["beforeprint", "focus"])
+      @today = locale.local_date(Clock.now())
+    }
+  }
+
+  <header>
+    <h2>{bench.sample.title}</h2>
+    <p>"Millimetres. Not to scale."</p>
+    if @today is some(day) { <p class="date">{locale.date(day)}</p> }
+  </header>
+}
+
+view Result() {
+  if bench.study.gap is some(gap) and bench.outcome is some(outcome) {
+    match outcome {
+      :solved(stack) => {
+        <div class="result">
+          <Headline stack={stack} gap={gap} section={bench.section}/>
+          <Figures stack={stack}/>
+        </div>
+        <p class="about">
+          "Gap: {bench.section.describe_span(gap.span)}. Wanted: {gap.wanted.text()}."
+        </p>
+      }
+      :broken(_, _) => <Unchecked reason="The chain of dimensions across the gap is broken."/>
+      :competing(_, _) => <Unchecked reason="Two chains of dimensions compete across the gap."/>
+    }
+  } else {
+    <Unchecked reason="No gap has been picked."/>
+  }
+}
+
+view Unchecked(reason: Str) {
+  <div class="verdict doubtful"><h2>"The fit hasn't been checked"</h2><p>{reason}</p></div>
+}
