@@ -1,5 +1,7 @@
+import site
 import widgets/shortcuts { Command }
 import widgets/tabs
+import widgets/toasts
 import widgets/tooltips
 import ./bench
 import ./drawing/parts { Hatches }
@@ -8,8 +10,12 @@ import ./panels/board { Board }
 import ./panels/details { Details }
 import ./panels/editor { Editor }
 import ./panels/masthead { Masthead }
+import ./panels/share { ReplaceQuestion }
 import ./panels/sheet { Sheet }
 import ./tools
+
+// The built page works from any folder.
+const config = site.Config { base: "./" }
 
 type Shortcut = undo | redo | let_go
 
@@ -41,6 +47,8 @@ view Page() {
     </main>
     <Sheet/>
     if tools.draft is some(draft) { <Editor draft={draft}/> }
+    <ReplaceQuestion/>
+    <toasts.ToastList/>
     <Hatches/>
     <tooltips.Tooltips/>
   </div>

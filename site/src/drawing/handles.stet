@@ -33,6 +33,7 @@ view FaceHandle(id: FaceId, face: Face) {
     <path class="edge" d={face_path(face)}/>
     <path
       class="strip"
+      role="presentation"
       d={face_path(face)}
       transform="translate({7 * inward} 0)"
       on.click={tools.pick(id)}

@@ -6,6 +6,7 @@ import ../bench
 import ../rules/study { Study }
 import ../samples/samples { Sample }
 import ../tools
+import ./share { ShareButton }
 
 pub view Masthead() {
   <header class="masthead">
@@ -42,6 +43,7 @@ pub view Masthead() {
         <Icon name={icons.redo_2}/>
       </button>
       <StartOver/>
+      <ShareButton/>
       <button class="primary" on.click={Window.print()}>
         <Icon name={icons.printer}/>"Print drawing"
       </button>

@@ -1,0 +1,50 @@
+import test_tabs { css, open_tab }
+import ../steps { gap_label, press, resize_hub }
+
+with test_tabs
+
+// The address of an elbow whose hub is 28.00.
+fn shared_address() -> Text {
+  sender = open_tab("/", browser: "sender")
+  resize_hub(sender, "28")
+  sender.click("Copy link")
+  link = sender.copied() else panic("nothing was copied")
+  "/#{link.cut('#').1 else panic("the link has no marks")}"
+}
+
+test "a link opens the sender's marks, and doesn't come back at a reload" {
+  tab = open_tab(shared_address())
+  expect gap_label(tab) == "Gap 0.31 to 1.09"
+  resize_hub(tab, "28.2")
+  tab.reload()
+  expect gap_label(tab) == "Gap 0.11 to 0.89" and tab.count(css("dialog")) == 0
+}
+
+test "a link asks before it replaces someone's own marks" {
+  address = shared_address()
+  tab = open_tab("/")
+  resize_hub(tab, "28.2")
+  tab.visit(address)
+  tab.click("Keep mine")
+  expect gap_label(tab) == "Gap 0.11 to 0.89"
+  tab.visit(address)
+  tab.click("Replace")
+  expect gap_label(tab) == "Gap 0.31 to 1.09"
+  press(tab, "Undo")
+  expect gap_label(tab) == "Gap 0.11 to 0.89"
+}
+
+test "it asks in a new tab too" {
+  address = shared_address()
+  resize_hub(open_tab("/"), "28.2")
+  tab = open_tab(address)
+  expect gap_label(tab) == "Gap 0.11 to 0.89"
+  tab.click("Replace")
+  expect gap_label(tab) == "Gap 0.31 to 1.09" and tab.address() == "/"
+}
+
+test "a damaged link says so, and changes nothing" {
+  tab = open_tab(shared_address().first_bytes(200))
+  expect tab.is_visible("That link is damaged, so its marks weren't opened.")
+  expect gap_label(tab) == "Gap −0.19 to 0.59"
+}
