@@ -4,6 +4,9 @@
 
 /* The drawing is ink on paper by day, and a blueprint by night. */
 :root {
+  --background: light-dark(#f7f9fc, #0a1422);
+  --muted: light-dark(#eaeef4, #1b2f4b);
+  --secondary: var(--muted);
   --paper: light-dark(#fffefb, #10233d);
   --ink: light-dark(#1f2a3a, #dce8f8);
   --faint-ink: light-dark(#687385, #8fa1ba);

@@ -42,3 +42,25 @@ test "two competing chains are both drawn, with no answer" {
   expect letters(tab, "shared") == ["B", "C", "D"]
   expect tab.texts(css(".board .label.of-gap")) == ["Gap: two chains"]
 }
+
+test "each joint fits a phone, and can be marked with a finger" {
+  tab = test_tabs.open_blank_tab()
+  tab.add_touch_screen()
+  tab.resize(360, 740)
+  tab.visit("/")
+  for joint in ["Gripper", "Elbow", "Shoulder"] {
+    tab.tap(joint)
+    expect not tab.overflows_horizontally(css("html"))
+  }
+
+  tab.tap(test_tabs.role(:button, "Spacer, left face"))
+  tab.tap(test_tabs.role(:button, "Spacer, right face"))
+  expect tab.value("Name") == "Spacer"
+}
+
+test "random use never breaks the page" {
+  set_time_limit(2m)
+  tab = open_tab("/")
+  tab.click(each("Elbow", "Shoulder", "Gripper"))
+  tab.run_random_steps(120)
+}

@@ -8,7 +8,7 @@ import ./marks { face_path, touch_point }
 
 // Two quick presses here are two picks, so they're kept from the frame, which would zoom.
 pub view Handles(section: Section, layout: Layout) {
-  <g on.dblclick={event.stop_propagation()} on.pointerdown={event.stop_propagation()}>
+  <g on.pointerdown={event.stop_propagation()}>
     for i, callout in layout.callouts key i { <LabelHandle callout={callout} section={section}/> }
     if tools.tool == :touch {
       for span in bench.section.spans() key (span.left, span.right) {

@@ -8,6 +8,17 @@
 
 .board :global(.zoomable-frame) { background: none; }
 
-@media (width < 48rem) {
+/* The zoom buttons sit beside the key, where they cover none of the drawing. */
+.board :global(.zoomable) { overflow: visible; }
+.board :global(.zoomable-buttons) { top: calc(100% + 0.2rem); bottom: auto; }
+.board :global(.legend) { align-content: center; min-height: 2.9rem; padding-right: 8.5rem; }
+
+@media (width < 76rem) {
+  .hint { min-height: 2lh; }
+}
+
+@media (width < 36rem) {
   .hint { min-height: 3lh; }
+  .segmented { display: flex; flex: 1 0 100%; }
+  .segmented button { flex: auto; padding-inline: 0.3rem; font-size: 0.82rem; }
 }

@@ -52,6 +52,7 @@ pub view DimensionTable(
     table={@table}
     label="Dimensions"
     class="dimensions"
+    cards={false}
     empty="There are no dimensions yet."
   >
     view cell(line, field) {

@@ -43,7 +43,7 @@ pub view Editor(draft: Draft) {
       </div>
       if @mistake is some(mistake) { <p class="danger" role="alert">{mistake.message}</p> }
       <div class="row presets">
-        <span class="muted">"Rough guesses"</span>
+        <span class="muted">"Not measured yet? Start from a rough guess."</span>
         for process in Process.all {
           <button type="button" class="small" on.click={use_error(process.error)}>
             "{process.label} ±{length.show(process.error)}"
@@ -93,7 +93,7 @@ view LengthField(field: Field, edit text: Text, mistake: Mistake?) {
         autofocus={field == :size}
         value={edit @text}
       />
-      "mm"
+      <span class="muted">"mm"</span>
     </span>
   </label>
 }

@@ -45,7 +45,7 @@ pub view Masthead() {
       <StartOver/>
       <ShareButton/>
       <button class="primary" on.click={Window.print()}>
-        <Icon name={icons.printer}/>"Print drawing"
+        <Icon name={icons.printer}/>"Print"
       </button>
     </div>
   </header>

@@ -59,7 +59,7 @@ pub view Competing(first: [Step], second: [Step]) {
   <Branch title="Only in chain 1" role={:first_only} own={first} other={second}/>
   <Branch title="Only in chain 2" role={:second_only} own={second} other={first}/>
   <p class="muted">
-    "Keep the chain whose sizes you'll really make and measure. Removing any one mark from the other will do."
+    "Keep the chain whose sizes you'll really make and measure. Then remove a mark from the other."
   </p>
 }
 
