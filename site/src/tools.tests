@@ -41,7 +41,8 @@ test "a distance between faces that can't collide isn't called a fit" {
   tab.click("Pick the gap")
   press(tab, "Left cheek, outside")
   press(tab, "Left cheek, boss")
-  expect tab.texts(css(".answer h2")) == ["It stays in range"]
+  expect tab.texts(css(".answer .verdict > *"))
+    == ["It stays in range", "It never reaches zero. To check more, give the range that you want."]
   expect extremes(tab) == ["11.65 mm", "12.00 mm", "12.35 mm"]
 }
 

@@ -32,6 +32,8 @@ fn explain(verdict: Verdict, stack: Stack, gap: Gap) -> Text {
       "At the tightest, the gap is {show(gap.wanted.least - stack.tightest)} mm less than you want."
     :can_be_loose => "At the loosest, the gap is {show(stack.loosest - (gap.wanted.most else 0))} mm more than you want."
     :fits if stack.tightest == 0 => "At the tightest, the faces meet with nothing to spare."
+    :fits if gap.wanted == fit.Wanted {} =>
+      "It never reaches zero. To check more, give the range that you want."
     :fits => "Any parts that are within their limits give a gap that you want."
   }
 }
