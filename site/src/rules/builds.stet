@@ -47,8 +47,8 @@ pub proof fn some_build_reaches_each_extreme(marked: [Link], gap: Span, case: Ca
   }
 
   if solve(marked, gap) returns :solved(stack) {
-    // Taking the cases one at a time saves the prover a long search.
-    prove stack.gap(case) == stack.steps.sum(step => term(step, case)) by { cases case }
+    // Whichever case it is, its total is the sum of its terms.
+    prove stack.gap(case) == stack.steps.sum(step => term(step, case))
     build_follows_chain(stack.steps, marked, gap.left, gap.right, case)
   }
 }

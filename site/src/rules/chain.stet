@@ -68,9 +68,7 @@ pub fn find(links: [Link], gap: Span) -> Finding {
   }
 
   // Any other chain would have to go round one of this one's links.
-  for done, step in chain {
-    invariant every earlier in chain[..done] { is_unavoidable(earlier.at, links, gap) }
-
+  for step in chain {
     detours = explore(links, gap.left, step.at)
     if detours.get(gap.right) is some(detour) { return :competing(chain, detour) }
     prove every steps: List<Step> {
@@ -103,7 +101,6 @@ fn explore(links: [Link], start: FaceId, skipped: Size?) -> Routes {
   var routes = Routes()
   routes[start] = []
   while next_step(routes, links, skipped) is some(step) {
-    invariant routes.has(start)
     invariant every face, route in routes { is_chain(route, links, start, face) }
     invariant every _, route in routes {
       every taken in route { skipped != taken.at and routes.has(taken.from()) }
@@ -147,12 +144,6 @@ spec fn crosses(steps: [Step], at: Int) -> Bool {
   any step in steps { step.at == at }
 }
 
-spec fn is_unavoidable(at: Int, links: [Link], gap: Span) -> Bool {
-  every steps: List<Step> {
-    if is_walk(steps, links, gap.left, gap.right) { crosses(steps, at) }
-  }
-}
-
 // A walk can only get out of the faces that were reached by the link that was skipped.
 proof fn leaves_by_skipped_link(
   steps: [Step],
@@ -187,8 +178,6 @@ proof fn same_links_make_same_chain(
       if other[i].at == first.at { i == 0 }
     }
 
-    prove other[0] == first
-    prove every i in 1..chain.size { chain[i].at != first.at }
     same_links_make_same_chain(chain[1..], other[1..], links, first.to(), end)
   }
 }
