@@ -28,6 +28,24 @@ test "the drawing shows each dimension's direction, and highlights the biggest" 
   expect tab.texts(css(".board .label.of-gap")) == ["Gap −0.19 to 0.59"]
 }
 
+test "the drawing's lines, arrowheads and gap are on the right faces" {
+  tab = open_tab("/")
+
+  // The upper arm runs from 225 to 675, in the second lane below the parts.
+  arm = ".board .line[data-span='225 675']"
+  expect tab.attribute(css("{arm} .extension"), "d") == "M225 153V235M675 153V235"
+  expect tab.attribute(css("{arm} .shaft"), "d") == "M225 230H675"
+  expect tab.attribute(css("{arm} .rightward"), "d") == "M675 230L664 226V234Z"
+
+  hub = ".board .line[data-span='306 578']"
+  expect tab.attribute(css("{hub} .leftward"), "d") == "M306 -186L317 -190V-182Z"
+
+  // The washer's face and the boss's are each cut in two by the pin.
+  expect tab.attribute(css(".board .gap path"), "d")
+    == "M614 -78V-19M614 19V78M630 -66V-19M630 19V66"
+  expect tab.count(css(".board .gap rect[x='614'][width='16']")) == 2
+}
+
 test "a broken chain is drawn as two loose ends, with no answer" {
   tab = open_tab("/")
   tab.click("Shoulder")
