@@ -49,7 +49,7 @@ span.major { padding: 0.05rem 0.4rem; border-radius: 1rem; background: var(--hig
 .named { display: flex; align-items: center; gap: 0.5rem; }
 .named small { display: block; color: var(--muted-foreground); font-size: 0.75rem; font-weight: 400; }
 .named > * { min-width: 0; }
-.named { white-space: normal; overflow-wrap: break-word; }
+.named { white-space: normal; overflow-wrap: anywhere; min-width: 7.5rem; }
 .sum tr:has(.total) { --row-background: var(--muted); }
 
 @media (width < 62rem) {

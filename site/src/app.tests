@@ -76,6 +76,15 @@ test "each joint fits a phone, and can be marked with a finger" {
   expect tab.value("Name") == "Spacer"
 }
 
+test "a long name doesn't push the figures out of their tables" {
+  tab = open_tab("/")
+  tab.click("Change B")
+  tab.type("Name", "W".repeat(40))
+  tab.click("Save")
+  expect not tab.overflows_horizontally(css(".details .sum"))
+  expect not tab.overflows_horizontally(css(".details .dimensions"))
+}
+
 test "random use never breaks the page" {
   set_time_limit(2m)
   tab = open_tab("/")

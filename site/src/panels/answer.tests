@@ -17,6 +17,7 @@ test "the chart ranks the chain's dimensions, and adds their errors one at a tim
   expect tab.texts(css(".answer .chart .letter")) == ["A", "B", "C", "D", "E", "F"]
   expect tab.texts(css(".answer .chart .share")) == ["38%", "26%", "13%", "13%", "5%", "5%"]
   expect tab.texts(css(".answer .chart .major .name")) == ["Upper arm width", "Forearm hub"]
+  expect tab.texts(css(".answer .ticks b")) == ["−0.19", "0.59"]
 
   ranges = [
     "0.10 to 0.40", "−0.05 to 0.45", "−0.10 to 0.50", "−0.15 to 0.55", "−0.17 to 0.57",

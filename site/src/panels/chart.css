@@ -5,7 +5,7 @@ li { display: grid; grid-template-columns: var(--names) 1fr; align-items: center
 .who { display: flex; align-items: center; gap: 0.4rem; margin-right: 0.4rem; padding: 2px 0.45rem 2px 2px; border-radius: 1rem; }
 .major .who { background: var(--highlight); font-weight: 600; }
 .name { flex: 1; overflow: hidden; white-space: nowrap; text-overflow: ellipsis; }
-.share, .tick { font-variant-numeric: tabular-nums; }
+.share, .ticks { font-variant-numeric: tabular-nums; }
 
 .track { position: relative; z-index: 1; height: 0.8rem; }
 .zones { position: absolute; inset: 0 0 1.3rem var(--names); }
@@ -16,9 +16,9 @@ li { display: grid; grid-template-columns: var(--names) 1fr; align-items: center
 .wanted { background: color-mix(in srgb, #22a559 20%, transparent); }
 .designed { z-index: 2; border-left: 1px dashed var(--ink); }
 
-.tick { top: 100%; bottom: auto; padding-top: 0.1rem; font-size: 0.78rem; font-weight: 600; }
-.tick.low { translate: -85%; }
-.tick.high { translate: -15%; }
+/* The extremes sit under the ends of the last bar, and spill out evenly if it's too short. */
+.ticks { top: 100%; bottom: auto; display: flex; justify-content: center; padding-top: 0.1rem; font-size: 0.78rem; }
+.ticks > span { display: flex; flex: 1 0 auto; justify-content: space-between; gap: 0.4rem; }
 
 .key { display: flex; justify-content: end; gap: 0.9rem; margin: 0; color: var(--muted-foreground); font-size: 0.78rem; }
 .key i { display: inline-block; width: 0.75rem; height: 0.75rem; margin-right: 0.3rem; vertical-align: -1px; }

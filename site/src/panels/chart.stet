@@ -20,11 +20,12 @@ pub view Chart(stack: Stack, wanted: Wanted) {
       <Stretch class="overlap" axis={axis} low={axis.low} high={0}/>
       <Stretch class="wanted" axis={axis} low={wanted.least} high={wanted.most else axis.high}/>
       <Stretch class="designed" axis={axis} low={stack.as_designed} high={stack.as_designed}/>
-      <span class="tick low" style.left="{axis.place(stack.tightest)}%">
-        {length.show(stack.tightest)}
-      </span>
-      <span class="tick high" style.left="{axis.place(stack.loosest)}%">
-        {length.show(stack.loosest)}
+      <span
+        class="ticks"
+        style.left="{axis.place(stack.tightest)}%"
+        style.right="{100.0 - axis.place(stack.loosest)}%"
+      >
+        <span><b>{length.show(stack.tightest)}</b><b>{length.show(stack.loosest)}</b></span>
       </span>
     </div>
   </div>
