@@ -7,6 +7,12 @@ pub fn press(tab: BrowserTab, label: Str) { tab.click(role(:button, label)) }
 pub fn extremes(tab: BrowserTab) -> List<Text> { tab.texts(css(".answer dd")) }
 pub fn gap_label(tab: BrowserTab) -> Text { tab.texts(css(".board .label.of-gap")).join("") }
 
+pub fn pick_gap(tab: BrowserTab, one: Str, other: Str) {
+  tab.click("Pick the gap")
+  press(tab, one)
+  press(tab, other)
+}
+
 pub fn fill_limits(tab: BrowserTab, size: Str, over: Str, under: Str) {
   tab.type(css("#dimension-size"), size)
   tab.type(css("#dimension-over"), over)
