@@ -37,6 +37,8 @@ pub type Stack {
   claim @as_designed == @steps.sum(step => term(step, :as_designed))
   claim @loosest == @steps.sum(step => term(step, :loosest))
   claim @tightest <= @as_designed <= @loosest
+  // Every verdict and size comes from a Stack, so none is given unless a dimension was added up.
+  claim any step in @steps { step.link.tie is :dimension(_) }
 
 pub fn Stack.spread(self) -> Int { @loosest - @tightest }
 
@@ -59,6 +61,14 @@ pub fn solve(marked: [Link], gap: Span) -> Outcome {
     :solved(stack) => chain.is_only_chain(stack.steps, marked, gap)
     :competing(first, second) => chain.find(marked, gap) == :competing(first, second)
     :broken(from_left, from_right) => chain.find(marked, gap) == :broken(from_left, from_right)
+  }
+
+  // A gap whose only chain has a dimension in it always gets its answer.
+  claim every steps: List<Step> {
+    has_dimension = any step in steps { step.link.tie is :dimension(_) }
+    if chain.is_only_chain(steps, marked, gap) and has_dimension {
+      result is :solved(stack) and stack.steps == steps
+    }
   }
 
   match chain.find(marked, gap) {
