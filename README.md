@@ -34,6 +34,9 @@ the marks. They're also saved in the browser, and Ctrl+Z undoes a change.
   likely. Lengths are whole microns, up to 10 m, and one that would need rounding is refused.
 - A broken chain, or two that compete, is shown on the drawing, and gets no answer on screen or on
   paper. Two chains compete even if they'd give the same numbers. If there are more, two show at a time.
+- A gap whose only chain has no dimension in it, because its faces are marked as touching, gets a
+  warning and no verdict or size, on screen or on paper. That touch still competes with any other
+  chain. An only chain with a dimension in it always gets its answer, even if that's exactly 0.00.
 - The biggest contributors are the fewest dimensions that make up half of the spread, and any that
   tie with them. Their percentages are rounded, so they may not add up to 100.
 - A gap below zero is an overlap. Between faces that can't collide, a gap is just a distance.
@@ -47,6 +50,8 @@ These hold for any marks. The claims are in site/src/rules, and don't say that a
 
 - If there's an answer, its chain is the only one across the gap. If two chains are said to compete,
   both are real and they differ. If a chain is called broken, there's no way across (chain.stet).
+- Extremes are worked out only for a chain that has a dimension in it, and always for an only chain
+  that has one. If a gap is said to be marked as touching, its only chain is all touches (stack.stet).
 - If the chain's parts are within their limits, the gap is within the two extremes, whatever any other
   dimension does. Parts within their limits can also reach each extreme exactly (builds.stet).
 - The ranking has each of the chain's dimensions once, widest first, and their spreads add up to the

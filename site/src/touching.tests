@@ -12,7 +12,11 @@ fn expect_warning(tab: BrowserTab) {
   expect extremes(tab) == [] and gap_label(tab) == "Gap: marked as touching"
 
   tab.set_printing(true)
-  expect tab.texts(css(".paper .verdict h2")) == ["The fit hasn't been checked"]
+  expect tab.texts(css(".paper .verdict > *")) == [
+    "The fit hasn't been checked",
+    "The gap's faces are marked as touching, so nothing has been added up.",
+  ]
+  expect tab.texts(css(".paper .label.of-gap")) == ["Gap: marked as touching"]
   expect tab.count(css(".paper dd")) == 0
   tab.set_printing(false)
 }

@@ -90,6 +90,7 @@ fn for_dimension(link: Link, section: Section, outcome: Outcome?) -> Callout? {
 fn for_gap(span: Span, outcome: Outcome?) -> Callout {
   label = match outcome {
     some(:solved(stack)) => "Gap {length.show(stack.tightest)} to {length.show(stack.loosest)}"
+    some(:touching(_)) => "Gap: marked as touching"
     some(:competing(_, _)) => "Gap: two chains"
     else => "Gap: chain broken"
   }

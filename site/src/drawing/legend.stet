@@ -4,6 +4,7 @@ import ../rules/stack { Outcome }
 
 table roles_in(outcome: Outcome?) -> List<Role> {
   some(:solved(_))       => [:opens, :closes, :unused]
+  some(:touching(_))     => [:unused]
   some(:competing(_, _)) => [:first_only, :second_only, :shared]
   some(:broken(_, _))    => [:left_end, :right_end]
   none                   => []

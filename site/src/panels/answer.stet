@@ -4,7 +4,7 @@ import ../rules/stack { Stack }
 import ../rules/study { Gap }
 import ./advice { Advice }
 import ./chart { Chart }
-import ./trouble { Broken, Competing, NoGap }
+import ./trouble { Broken, Competing, NoGap, Touching }
 import ./verdict { Figures, Headline }
 import ./wanted { WantedFields }
 
@@ -13,6 +13,7 @@ pub view Answer() {
     if bench.study.gap is some(gap) and bench.outcome is some(outcome) {
       match outcome {
         :solved(stack) => <Solved stack={stack} gap={gap}/>
+        :touching(_) => <Touching/>
         :broken(_, _) => <Broken/>
         :competing(first, second) => <Competing first={first} second={second}/>
       }

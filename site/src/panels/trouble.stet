@@ -19,6 +19,16 @@ pub view NoGap() {
   </ol>
 }
 
+pub view Touching() {
+  <div class="verdict doubtful">
+    <h2>"These faces are marked as touching"</h2>
+    <p>
+      "No dimension is in the gap's chain, so nothing has been added up. "
+      "You can remove the touch, or pick another gap."
+    </p>
+  </div>
+}
+
 pub view Broken() {
   <div class="verdict doubtful">
     <h2>"The chain is broken"</h2>

@@ -23,6 +23,7 @@ pub fn role_of(link: Link, outcome: Outcome?) -> Role {
       step = stack.steps.first_where(step => step.link == link) else return :unused
       role_in_chain(step)
     }
+    :touching(_) => :unused
     :competing(first, second) => role_in_contest(crosses(first, link), crosses(second, link))
     :broken(from_left, from_right) =>
       role_in_break(from_left.has(link.span.left), from_right.has(link.span.left))

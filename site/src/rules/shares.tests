@@ -25,7 +25,7 @@ test "the biggest contributors are the fewest that make up half" {
 
 test "a tie is never split, and a perfect part is never blamed" {
   expect majors([200, 200, 200]) == [200, 200, 200]
-  expect majors([0, 0]) == [] and majors([]) == []
+  expect majors([0, 0]) == [] and majors([0]) == []
 }
 
 test "percentages are rounded to the nearest" {

@@ -53,12 +53,15 @@ pub fn Stack.gap(self, case: Case) -> Int {
 // Only the first case has any numbers in it, so there's no answer to show for the others.
 pub type Outcome =
   | solved(Stack)
+  | touching(touches: List<Step>)
   | competing(first: List<Step>, second: List<Step>)
   | broken(from_left: List<links.FaceId>, from_right: List<links.FaceId>)
 
 pub fn solve(marked: [Link], gap: Span) -> Outcome {
   claim match result {
     :solved(stack) => chain.is_only_chain(stack.steps, marked, gap)
+    :touching(touches) => chain.is_only_chain(touches, marked, gap)
+      and every step in touches { step.link.tie == :touch }
     :competing(first, second) => chain.find(marked, gap) == :competing(first, second)
     :broken(from_left, from_right) => chain.find(marked, gap) == :broken(from_left, from_right)
   }
@@ -72,6 +75,7 @@ pub fn solve(marked: [Link], gap: Span) -> Outcome {
   }
 
   match chain.find(marked, gap) {
+    :one(steps) if steps.all(step => step.link.tie == :touch) => :touching(steps)
     :one(steps) => :solved(add_up(steps))
     :competing(first, second) => :competing(first, second)
     :broken(from_left, from_right) => :broken(from_left, from_right)
@@ -79,6 +83,8 @@ pub fn solve(marked: [Link], gap: Span) -> Outcome {
 }
 
 fn add_up(take steps: List<Step>) -> Stack {
+  proved require any step in steps { step.link.tie is :dimension(_) }
+
   tightest = steps.sum(step => term(step, :tightest))
   as_designed = steps.sum(step => term(step, :as_designed))
   loosest = steps.sum(step => term(step, :loosest))

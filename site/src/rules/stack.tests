@@ -28,7 +28,14 @@ test "a dimension that closes one gap can open another" {
   expect totals(block_in_slot(), span(0, 2)) == (19_780, 19_800, 20_050)
 }
 
-test "faces that touch have no gap" { expect totals(block_in_slot(), span(0, 1)) == (0, 0, 0) }
+test "a chain of touches alone has no totals, however long it is" {
+  expect solve(block_in_slot(), span(0, 1)) is :touching([step]) and step.link == touch(0, 1)
+  expect solve([touch(0, 2), touch(1, 2)], span(0, 1)) is :touching([_, _])
+}
+
+test "a chain with dimensions has its totals, even if they're all zero" {
+  expect totals([sized(0, 3), touch(0, 1), sized(1, 2)], span(2, 3)) == (0, 0, 0)
+}
 
 test "there are no totals for a broken chain, or for two that compete, even if they agree" {
   expect totals(block_in_slot()[..2], span(2, 3)) is none

@@ -18,6 +18,7 @@ test "each section is drawn as it's modeled" {
 }
 
 // Two chains that differed only in their touches would compete, though they give the same answer.
+// The warning for a gap that's marked as touching also speaks of just one touch.
 test "touches alone can't make a loop" {
   for sample in Sample.all {
     section = drawing(sample)
@@ -26,7 +27,7 @@ test "touches alone can't make a loop" {
     for spot in spots { study.toggle_touch(spot) }
     for spot in spots {
       study.pick_gap(spot)
-      expect study.outcome() is some(:solved(_))
+      expect study.outcome() is some(:touching([step])) and step.link.span == spot
     }
   }
 }
