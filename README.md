@@ -35,8 +35,9 @@ the marks. They're also saved in the browser, and Ctrl+Z undoes a change.
 - A broken chain, or two that compete, is shown on the drawing, and gets no answer on screen or on
   paper. Two chains compete even if they'd give the same numbers. If there are more, two show at a time.
 - A gap whose only chain has no dimension in it, because its faces are marked as touching, gets a
-  warning and no verdict or size, on screen or on paper. That touch still competes with any other
-  chain. An only chain with a dimension in it always gets its answer, even if that's exactly 0.00.
+  warning and no verdict or size, on screen or on paper. The touch stands out on the drawing, and the
+  panel offers to remove it, which keeps the gap and its wanted range. It competes with any other chain.
+- A gap whose only chain has a dimension in it always gets its answer, even if that's exactly 0.00.
 - The biggest contributors are the fewest dimensions that make up half of the spread, and any that
   tie with them. Their percentages are rounded, so they may not add up to 100.
 - A gap below zero is an overlap. Between faces that can't collide, a gap is just a distance.

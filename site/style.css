@@ -24,6 +24,7 @@
 .role-unused, .role-neither, .role-adrift { --role: var(--faint-ink); }
 .role-opens { --role: var(--opens); --weight: 2; }
 .role-closes { --role: var(--closes); --weight: 2; }
+.role-across_gap { --role: var(--fault); }
 .role-first_only, .role-left_end { --role: var(--one-side); --weight: 2; }
 .role-second_only, .role-right_end { --role: var(--other-side); --weight: 2; }
 

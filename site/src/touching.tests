@@ -7,9 +7,19 @@ with test_tabs
 const left_touch = "Left cheek, boss touches Left washer, left face"
 const right_touch = "Right washer, right face touches Right cheek, boss"
 
-fn expect_warning(tab: BrowserTab) {
-  expect tab.texts(css(".answer h2")) == ["These faces are marked as touching"]
+const can_bind: List<Text> = ["−0.19 mm", "0.30 mm", "0.59 mm"]
+
+fn headline(tab: BrowserTab) -> Text { tab.texts(css(".answer h2")).join("") }
+
+fn expect_warning(tab: BrowserTab, touch: Str) {
+  expect tab.texts(css(".answer .verdict.doubtful > *")) == [
+    "These faces are marked as touching",
+    "No dimension is in the gap's chain, so nothing has been added up. You can remove the touch, or pick another gap.",
+  ]
+  expect tab.texts(css(".answer .what")) == [touch]
   expect extremes(tab) == [] and gap_label(tab) == "Gap: marked as touching"
+  expect tab.count(css(".details .sum, .answer .chart, .answer .advice")) == 0
+  expect tab.is_disabled("Tightest") and tab.is_disabled("Loosest")
 
   tab.set_printing(true)
   expect tab.texts(css(".paper .verdict > *")) == [
@@ -37,11 +47,55 @@ test "an elbow with every touch and no dimensions isn't said to fit" {
   }
 
   pick_gap(tab, "Right washer, right face", "Right cheek, boss")
-  expect_warning(tab)
+  expect_warning(tab, right_touch)
+
+  press(tab, "Remove {right_touch}")
+  expect headline(tab) == "The chain is broken"
+  expect tab.texts(css(".answer .what")).map(it => it.starts_with("A dimension")) == [true; 6]
+  press(tab, "Undo")
+  expect_warning(tab, right_touch)
 }
 
 test "an elbow that can bind isn't said to fit on the side that it's pushed to" {
   tab = open_tab("/")
   pick_gap(tab, "Left cheek, boss", "Left washer, left face")
-  expect_warning(tab)
+  expect_warning(tab, left_touch)
+
+  press(tab, "Remove {left_touch}")
+  expect headline(tab) == "The chain is broken"
+  tab.click("Touching faces")
+  press(tab, right_touch)
+  expect headline(tab) == "It can bind" and extremes(tab) == can_bind
+}
+
+test "a touch that's marked after the gap warns too, and removing it keeps what's wanted" {
+  tab = open_tab("/")
+  tab.click("Touching faces")
+  press(tab, right_touch)
+  expect headline(tab) == "Two chains compete"
+  press(tab, left_touch)
+  expect_warning(tab, right_touch)
+
+  press(tab, "Remove {right_touch}")
+  press(tab, left_touch)
+  expect extremes(tab) == can_bind
+  expect (tab.value("Smallest gap wanted"), tab.value("Largest gap wanted")) == ("0.10", "1.00")
+  expect tab.count(css(".details .sum, .answer .chart, .answer .advice")) == 3
+}
+
+test "the touch across the gap stands out from the others, on screen and on paper" {
+  tab = open_tab("/")
+  expect tab.count(css(".disc")) == 0
+  pick_gap(tab, "Left cheek, boss", "Left washer, left face")
+  for place in [".board", ".paper"] {
+    tab.set_printing(place == ".paper")
+
+    // The boss is at 270, and meets the washer down to 66.
+    expect tab.attribute(css("{place} .touch.role-across_gap"), "transform") == "translate(270 53)"
+    disc = css("{place} .disc.role-across_gap")
+    expect (tab.attribute(disc, "cx"), tab.attribute(disc, "cy")) == (some("270"), some("53"))
+    expect tab.count(css("{place} .touch.role-unused")) == 4
+    expect tab.texts(css("{place} .legend li"))
+      == ["Not in the chain", "Touching", "Touching across the gap"]
+  }
 }

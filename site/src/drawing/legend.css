@@ -4,3 +4,4 @@ svg { width: 1.4rem; }
 .line { fill: none; stroke: var(--role); stroke-width: calc(var(--weight, 1) * 1.1px); }
 .role-second_only .line { stroke-dasharray: 6 2; }
 .bow { fill: var(--ink); }
+.disc { fill: var(--role); }

@@ -28,6 +28,12 @@ pub view Legend(outcome: Outcome?) {
       <svg viewBox="0 0 24 14" aria-hidden="true"><path class="bow" d="M7 1L21 13V1L7 13Z"/></svg>
       "Touching"
     </li>
+    if outcome is some(:touching(_)) {
+      <li class="role-across_gap">
+        <svg viewBox="0 0 24 14" aria-hidden="true"><circle class="disc" cx="12" cy="7" r="7"/></svg>
+        {Role.across_gap.description}
+      </li>
+    }
     if outcome is some(:solved(_)) { <li><span class="major">"Biggest contributors"</span></li> }
   </ul>
 }

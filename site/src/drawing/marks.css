@@ -18,6 +18,8 @@
 
 .touch { fill: var(--ink); stroke: var(--paper); stroke-width: 3; stroke-linejoin: round; paint-order: stroke; }
 .touch:not(.role-opens, .role-closes) { fill: var(--role); }
+.disc { fill: var(--role); }
+.touch.role-across_gap { fill: var(--paper); stroke: none; }
 .missing-touch circle, .label.of-missing rect { fill: var(--paper); stroke: var(--fault); stroke-width: 1.6; stroke-dasharray: 4 2.5; }
 .missing-touch text { fill: var(--fault); font-size: 13px; font-weight: 700; text-anchor: middle; dominant-baseline: central; }
 

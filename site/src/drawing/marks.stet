@@ -74,10 +74,12 @@ pub fn touch_point(span: Span, section: Section) -> Point {
   (x, band.bottom - 13)
 }
 
-// Two triangles that press against each other.
+// Two triangles that press against each other. A touch across the gap is on a disc, so that it
+// stands out even on a printout with no color.
 pub view TouchMark(span: Span, role: Role, section: Section) {
   (x, y) = touch_point(span, section)
 
+  if role == :across_gap { <circle class="disc role-{role.name}" cx={x} cy={y} r="12"/> }
   <path class="touch role-{role.name}" transform="translate({x} {y})" d="M-7-6L7 6V-6L-7 6Z"/>
 }
 

@@ -13,7 +13,7 @@ pub view Answer() {
     if bench.study.gap is some(gap) and bench.outcome is some(outcome) {
       match outcome {
         :solved(stack) => <Solved stack={stack} gap={gap}/>
-        :touching(_) => <Touching/>
+        :touching(touches) => <Touching touches={touches}/>
         :broken(_, _) => <Broken/>
         :competing(first, second) => <Competing first={first} second={second}/>
       }

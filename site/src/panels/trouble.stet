@@ -19,7 +19,7 @@ pub view NoGap() {
   </ol>
 }
 
-pub view Touching() {
+pub view Touching(touches: [Step]) {
   <div class="verdict doubtful">
     <h2>"These faces are marked as touching"</h2>
     <p>
@@ -27,6 +27,9 @@ pub view Touching() {
       "You can remove the touch, or pick another gap."
     </p>
   </div>
+  <ul class="marks">
+    for step in touches key step.at { <Removable link={step.link} role={:across_gap}/> }
+  </ul>
 }
 
 pub view Broken() {

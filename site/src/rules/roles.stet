@@ -8,6 +8,7 @@ pub table Role | description: Str {
   opens        | "Opens the gap"
   closes       | "Closes the gap"
   unused       | "Not in the chain"
+  across_gap   | "Touching across the gap"
   first_only   | "Only in chain 1"
   second_only  | "Only in chain 2"
   shared       | "In both chains"
@@ -23,7 +24,7 @@ pub fn role_of(link: Link, outcome: Outcome?) -> Role {
       step = stack.steps.first_where(step => step.link == link) else return :unused
       role_in_chain(step)
     }
-    :touching(_) => :unused
+    :touching(touches) => if crosses(touches, link) { :across_gap } else { :unused }
     :competing(first, second) => role_in_contest(crosses(first, link), crosses(second, link))
     :broken(from_left, from_right) =>
       role_in_break(from_left.has(link.span.left), from_right.has(link.span.left))
