@@ -19,6 +19,18 @@ pub fn fill_limits(tab: BrowserTab, size: Str, over: Str, under: Str) {
   tab.type(css("#dimension-under"), under)
 }
 
+pub fn want(tab: BrowserTab, bound: Str, typed: Str) {
+  tab.type("{bound} gap wanted", typed)
+  tab.press("enter")
+}
+
+// Presses Copy link, and gives the address that another tab would open.
+pub fn copy_address(tab: BrowserTab) -> Text {
+  tab.click("Copy link")
+  link = tab.copied() else panic("nothing was copied")
+  "/#{link.cut('#').1 else panic("the link has no marks")}"
+}
+
 // Gives the elbow's hub a new size. As it comes, that's 28.50, for a gap of −0.19 to 0.59.
 pub fn resize_hub(tab: BrowserTab, size: Str) {
   press(tab, "Change B, Forearm hub")

@@ -1,6 +1,6 @@
 // A gap whose only chain is a touch, from the panel to the printout.
-import test_tabs { BrowserTab, css, open_tab }
-import ./steps { extremes, gap_label, pick_gap, press }
+import test_tabs { BrowserTab, css, open_tab, wait }
+import ./steps { copy_address, extremes, fill_limits, gap_label, pick_gap, press, want }
 
 with test_tabs
 
@@ -98,4 +98,51 @@ test "the touch across the gap stands out from the others, on screen and on pape
     expect tab.texts(css("{place} .legend li"))
       == ["Not in the chain", "Touching", "Touching across the gap"]
   }
+}
+
+test "the warning outlasts a reload, and shows in another browser from a link" {
+  touch = "Left liner, right face touches Finger, left face"
+  tab = open_tab("/")
+  tab.click("Gripper")
+  pick_gap(tab, "Left liner, right face", "Finger, left face")
+  expect_warning(tab, touch)
+  tab.reload()
+  expect_warning(tab, touch)
+  expect_warning(open_tab(copy_address(tab), browser: "other"), touch)
+}
+
+test "dimensions that add up to exactly nothing still get their answer" {
+  tab = open_tab("/")
+  for (letter, size) in [
+    ("A", "40"), ("B", "28.80"), ("C", "4"), ("D", "4"), ("E", "1.6"), ("F", "1.6"),
+  ] {
+    press(tab, "Change {letter}")
+    fill_limits(tab, size, "0", "0")
+    tab.click("Save")
+  }
+
+  want(tab, "Smallest", "0")
+  want(tab, "Largest", "")
+  expect headline(tab) == "It fits" and extremes(tab) == ["0.00 mm", "0.00 mm", "0.00 mm"]
+  tab.set_printing(true)
+  expect tab.texts(css(".paper .verdict h2")) == ["It fits"]
+  expect tab.texts(css(".paper dd")) == ["0.00 mm", "0.00 mm", "0.00 mm"]
+}
+
+test "a shoulder that fits has no answer at its rim, even if it was shown at its loosest" {
+  tab = open_tab("/")
+  tab.click("Shoulder")
+  press(tab, "Add a dimension from Spacer, left face to right face")
+  fill_limits(tab, "10.00", "0.20", "0.20")
+  tab.click(css("dialog .primary"))
+  expect headline(tab) == "It fits" and extremes(tab) == ["0.00 mm", "0.40 mm", "1.09 mm"]
+
+  tab.click("Pick the gap")
+  press(tab, each("As drawn", "Loosest"))
+  wait(1s)
+  press(tab, "Housing, rim")
+  press(tab, "End cap, flange")
+  wait(1s)
+  expect_warning(tab, "Housing, rim touches End cap, flange")
+  expect tab.attribute(css(".board .line.of-gap"), "data-span") == "670 670"
 }

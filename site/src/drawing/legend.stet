@@ -30,7 +30,9 @@ pub view Legend(outcome: Outcome?) {
     </li>
     if outcome is some(:touching(_)) {
       <li class="role-across_gap">
-        <svg viewBox="0 0 24 14" aria-hidden="true"><circle class="disc" cx="12" cy="7" r="7"/></svg>
+        <svg viewBox="0 0 24 14" aria-hidden="true">
+          <circle class="disc" cx="12" cy="7" r="7"/>
+        </svg>
         {Role.across_gap.description}
       </li>
     }

@@ -79,7 +79,9 @@ pub fn touch_point(span: Span, section: Section) -> Point {
 pub view TouchMark(span: Span, role: Role, section: Section) {
   (x, y) = touch_point(span, section)
 
-  if role == :across_gap { <circle class="disc role-{role.name}" cx={x} cy={y} r="12"/> }
+  if role == :across_gap {
+    <circle class="disc role-{role.name}" cx={x} cy={y} r="12"/>
+  }
   <path class="touch role-{role.name}" transform="translate({x} {y})" d="M-7-6L7 6V-6L-7 6Z"/>
 }
 

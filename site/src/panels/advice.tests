@@ -1,12 +1,7 @@
 import test_tabs { BrowserTab, css, open_tab }
-import ../steps { extremes, press, resize_hub }
+import ../steps { extremes, press, resize_hub, want }
 
 with test_tabs
-
-fn want(tab: BrowserTab, bound: Str, typed: Str) {
-  tab.type("{bound} gap wanted", typed)
-  tab.press("enter")
-}
 
 fn verdict(tab: BrowserTab) -> List<Text> { tab.texts(css(".answer .verdict > *")) }
 

@@ -1,5 +1,5 @@
 import test_tabs { css, open_tab }
-import ../steps { gap_label, press, resize_hub }
+import ../steps { copy_address, gap_label, press, resize_hub }
 
 with test_tabs
 
@@ -7,9 +7,7 @@ with test_tabs
 fn shared_address() -> Text {
   sender = open_tab("/", browser: "sender")
   resize_hub(sender, "28")
-  sender.click("Copy link")
-  link = sender.copied() else panic("nothing was copied")
-  "/#{link.cut('#').1 else panic("the link has no marks")}"
+  copy_address(sender)
 }
 
 test "a link opens the sender's marks, and doesn't come back at a reload" {
