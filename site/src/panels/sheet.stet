@@ -67,9 +67,9 @@ view Result() {
           "Gap: {bench.section.describe_span(gap.span)}. Wanted: {gap.wanted.text()}."
         </p>
       }
-      :touching(
-        _
-      ) => <Unchecked reason="The gap's faces are marked as touching, so nothing has been added up."/>
+      :touching(_) => {
+        <Unchecked reason="The gap's faces are marked as touching, so nothing has been added up."/>
+      }
       :broken(_, _) => <Unchecked reason="The chain of dimensions across the gap is broken."/>
       :competing(_, _) => <Unchecked reason="Two chains of dimensions compete across the gap."/>
     }
