@@ -28,6 +28,9 @@ pub live outcome = @study.outcome()
 pub live can_undo = @histories.get(@sample)?.can_undo() else false
 pub live can_redo = @histories.get(@sample)?.can_redo() else false
 
+// Page tests check this after each event. Marks that broke it would be set aside at the next visit.
+tested claim @study.suits(@section)
+
 fn read_saved(text: Str) -> Saved? {
   saved = try json.try_decode<Saved>(text)
   if saved.studies.all((sample, study) => study.suits(samples.drawing(sample))) {
