@@ -42,6 +42,11 @@ pub spec fn is_only_chain(chain: [Step], links: [Link], gap: Span) -> Bool {
   }
 }
 
+// Some walk leads from one face to the other. Every face is tied to itself.
+pub spec fn are_tied(links: [Link], start: FaceId, end: FaceId) -> Bool {
+  any steps: List<Step> { is_walk(steps, links, start, end) }
+}
+
 pub fn find(links: [Link], gap: Span) -> Finding {
   // One chain is given only if there's no other.
   claim if result is :one(chain) { is_only_chain(chain, links, gap) }
@@ -58,13 +63,34 @@ pub fn find(links: [Link], gap: Span) -> Finding {
     every steps: List<Step> { not is_walk(steps, links, gap.left, gap.right) }
   }
 
+  // Each side of a break lists just the faces that are tied to that side of the gap.
+  claim if result is :broken(from_left, from_right) {
+    every face: FaceId {
+      from_left.has(face) == are_tied(links, gap.left, face)
+        and from_right.has(face) == are_tied(links, gap.right, face)
+    }
+  }
+
+  // No face is on both sides, and no link has one end on a side without the other.
+  claim if result is :broken(from_left, from_right) {
+    (every face in from_left { not from_right.has(face) }) and every link in links {
+      from_left.has(link.span.left) == from_left.has(link.span.right)
+        and from_right.has(link.span.left) == from_right.has(link.span.right)
+    }
+  }
+
   routes = explore(links, gap.left, none)
   chain = routes.get(gap.right) else {
     prove every steps: List<Step> { not is_walk(steps, links, gap.left, gap.right) } by {
       leaves_by_skipped_link(steps, routes, links, none, gap.left, gap.right)
     }
 
-    return :broken(routes.keys(), explore(links, gap.right, none).keys())
+    back = explore(links, gap.right, none)
+    prove every face, route in back { not routes.has(face) } by {
+      stays_on_its_side(route, routes, links, gap.right, face)
+    }
+
+    return :broken(routes.keys(), back.keys())
   }
 
   // Any other chain would have to go round one of this one's links.
@@ -98,6 +124,10 @@ fn explore(links: [Link], start: FaceId, skipped: Size?) -> Routes {
     every step in route { skipped != step.at }
   }
 
+  claim if skipped is none {
+    every face: FaceId { result.has(face) == are_tied(links, start, face) }
+  }
+
   var routes = Routes()
   routes[start] = []
   while next_step(routes, links, skipped) is some(step) {
@@ -107,6 +137,14 @@ fn explore(links: [Link], start: FaceId, skipped: Size?) -> Routes {
     }
 
     routes[step.to()] = routes[step.from()] + [step]
+  }
+
+  prove every face: FaceId {
+    every steps: List<Step> {
+      if skipped is none and is_walk(steps, links, start, face) { routes.has(face) }
+    }
+  } by {
+    stays_on_its_side(steps, routes, links, start, face)
   }
 
   routes
@@ -159,6 +197,21 @@ proof fn leaves_by_skipped_link(
   if steps.first() is some(step) and routes.has(step.to()) {
     leaves_by_skipped_link(steps[1..], routes, links, skipped, step.to(), end)
   }
+}
+
+// If no link was skipped, a walk can't get into the faces that were reached, or out of them.
+proof fn stays_on_its_side(
+  steps: [Step],
+  routes: Routes,
+  links: [Link],
+  start: FaceId,
+  end: FaceId,
+) {
+  claim if is_closed(routes, links, none) and is_walk(steps, links, start, end) {
+    routes.has(start) == routes.has(end)
+  }
+
+  if steps.first() is some(step) { stays_on_its_side(steps[1..], routes, links, step.to(), end) }
 }
 
 // A chain never returns to its start, so `other` has to cross the first link first, and so on.
