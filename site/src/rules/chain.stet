@@ -79,6 +79,10 @@ pub fn find(links: [Link], gap: Span) -> Finding {
     }
   }
 
+  claim if result is :one(chain) { chain.size <= 1000 }
+  claim terminates
+  claim never panics
+
   routes = explore(links, gap.left, none)
   chain = routes.get(gap.right) else {
     prove every steps: List<Step> { not is_walk(steps, links, gap.left, gap.right) } by {
@@ -128,6 +132,10 @@ fn explore(links: [Link], start: FaceId, skipped: Size?) -> Routes {
     every face: FaceId { result.has(face) == are_tied(links, start, face) }
   }
 
+  claim every _, route in result { route.size <= 1000 }
+  claim terminates
+  claim never panics
+
   var routes = Routes()
   routes[start] = []
   while next_step(routes, links, skipped) is some(step) {
@@ -136,7 +144,12 @@ fn explore(links: [Link], start: FaceId, skipped: Size?) -> Routes {
       every taken in route { skipped != taken.at and routes.has(taken.from()) }
     }
 
+    invariant every _, route in routes { route.size < routes.size }
+    invariant routes.size <= 1000
+    decreases 1000 - routes.size
+
     routes[step.to()] = routes[step.from()] + [step]
+    proof pigeonhole_in_range(routes.keys(), face => face, 0, 1000)
   }
 
   prove every face: FaceId {

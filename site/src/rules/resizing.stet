@@ -83,14 +83,19 @@ proof fn stays_the_only_chain(steps: [Step], before: [Link], after: [Link], gap:
 
 // A second mark just like one in the chain would make a second chain.
 proof fn twin_is_itself(steps: [Step], marked: [Link], gap: Span, at: Size) {
-  require at < marked.size and is_only_chain(steps, marked, gap)
+  require at < marked.size and steps.size <= 1000 and is_only_chain(steps, marked, gap)
   claim every i, step in steps {
     if step.link == marked[at] { step.at == at }
   } by {
     other = steps.with_item_at(i, Step { ..step, at })
-    prove if step.link == marked[at] { is_chain(other, marked, gap.left, gap.right) }
-    prove if step.link == marked[at] { other == steps }
-    prove other[i].at == at
+    if step.link == marked[at] {
+      prove every j in 0..steps.size {
+        other[j].from() == steps[j].from() and other[j].to() == steps[j].to()
+      }
+
+      prove is_chain(other, marked, gap.left, gap.right)
+      prove other[i].at == at
+    }
   }
 }
 

@@ -39,6 +39,9 @@ pub type Stack {
   claim @tightest <= @as_designed <= @loosest
   // Every verdict and size comes from a Stack, so none is given unless a dimension was added up.
   claim any step in @steps { step.link.tie is :dimension(_) }
+  // A chain visits each face once at most, so no sum over it comes near to overflowing.
+  claim @steps.size <= 1000
+  claim -20_000_000_000 <= @tightest and @loosest <= 20_000_000_000
 
 pub fn Stack.spread(self) -> Int { @loosest - @tightest }
 
@@ -74,6 +77,10 @@ pub fn solve(marked: [Link], gap: Span) -> Outcome {
     }
   }
 
+  // There's always a finding, whatever is marked.
+  claim terminates
+  claim never panics
+
   match chain.find(marked, gap) {
     :one(steps) if steps.all(step => step.link.tie == :touch) => :touching(steps)
     :one(steps) => :solved(add_up(steps))
@@ -84,6 +91,7 @@ pub fn solve(marked: [Link], gap: Span) -> Outcome {
 
 fn add_up(take steps: List<Step>) -> Stack {
   proved require any step in steps { step.link.tie is :dimension(_) }
+  proved require steps.size <= 1000
 
   tightest = steps.sum(step => term(step, :tightest))
   as_designed = steps.sum(step => term(step, :as_designed))
