@@ -20,6 +20,14 @@ pub fn judge(tightest: Int, loosest: Int, wanted: Wanted) -> Verdict {
   // A joint that can bind is always reported, whatever anyone has asked for.
   claim (tightest < 0) == (result is :always_overlaps | :can_overlap)
 
+  // It always binds just when no size between the extremes is clear.
+  claim (result == :always_overlaps) == every gap in tightest..=loosest { gap < 0 }
+
+  // A gap that's both too tight and too loose is called tight, which is nearer to binding.
+  claim (result == :can_be_tight) == (0 <= tightest < wanted.least)
+  claim (result == :can_be_loose)
+    == (is_wanted(tightest, Wanted { least: wanted.least }) and not is_wanted(loosest, wanted))
+
   if loosest < 0 { return :always_overlaps }
   if tightest < 0 { return :can_overlap }
   if tightest < wanted.least { return :can_be_tight }
@@ -41,6 +49,16 @@ pub fn remedy(tightest: Int, loosest: Int, wanted: Wanted) -> Remedy {
       by > 0 and wanted.most is some(most) and loosest - tightest - by == most - wanted.least
   }
 
+  // Nothing is suggested for a gap that fits, and no smaller move would do.
+  claim (result == :nothing) == (judge(tightest, loosest, wanted) == :fits)
+  claim if result is :move_gap(by) {
+    every other: Int {
+      if is_wanted(tightest + other, wanted) and is_wanted(loosest + other, wanted) {
+        other.abs() >= by.abs()
+      }
+    }
+  }
+
   if wanted.most is some(most) {
     excess = (loosest - tightest) - (most - wanted.least)
     if excess > 0 { return :cut_errors(excess) }
@@ -58,6 +76,11 @@ pub fn resized(limits: Limits, opens: Bool, by: Int) -> Limits? {
       by == if opens { grown } else { -grown }
     }
   }
+
+  // It's refused just when the part could come out as nothing, or would be over the longest length.
+  spec growth = if opens { by } else { -by }
+  claim (result is none) == (limits.smallest() + growth <= 0 or limits.size + growth > 10_000_000)
+  claim if result is some(new) { new.over == limits.over and new.under == limits.under }
 
   size = try Length.of(if opens { limits.size + by } else { limits.size - by })
   if size <= limits.under { return none }
