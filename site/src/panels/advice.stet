@@ -1,9 +1,8 @@
 // Says what would put a gap right, and offers to do it.
 import ../bench
-import ../rules/chain { Step }
 import ../rules/fit { Wanted }
 import ../rules/length { show }
-import ../rules/links { Dimension }
+import ../rules/reprints { offer_for }
 import ../rules/roles { role_in_chain }
 import ../rules/shares
 import ../rules/stack { Stack }
@@ -20,7 +19,7 @@ pub view Advice(stack: Stack, wanted: Wanted) {
 }
 
 view Resizing(stack: Stack, by: Int) {
-  offers = shares.ranked(stack).filter_map(step => offer_for(step, by))
+  offers = shares.ranked(stack).filter_map(step => offer_for(step, by, bench.section))
 
   <section class="advice">
     <h3>
@@ -43,16 +42,6 @@ view Resizing(stack: Stack, by: Int) {
       </button>
     }
   </section>
-}
-
-data Offer { step: Step, was: Int, resized: Dimension }
-
-// Only a dimension of a single printed part is the maker's to change.
-fn offer_for(step: Step, by: Int) -> Offer? {
-  dimension = try step.link.dimension()
-  if bench.section.owner_of(step.link.span)?.material != :printed { return none }
-  limits = try fit.resized(dimension.limits, step.is_rightward, by)
-  Offer { step, was: dimension.limits.size, resized: Dimension { ..dimension, limits } }
 }
 
 view Tightening(stack: Stack, by: Int) {

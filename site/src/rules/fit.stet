@@ -80,7 +80,9 @@ pub fn resized(limits: Limits, opens: Bool, by: Int) -> Limits? {
   // It's refused just when the part could come out as nothing, or would be over the longest length.
   spec growth = if opens { by } else { -by }
   claim (result is none) == (limits.smallest() + growth <= 0 or limits.size + growth > 10_000_000)
-  claim if result is some(new) { new.over == limits.over and new.under == limits.under }
+  claim if result is some(new) {
+    new.size == limits.size + growth and new.over == limits.over and new.under == limits.under
+  }
 
   size = try Length.of(if opens { limits.size + by } else { limits.size - by })
   if size <= limits.under { return none }

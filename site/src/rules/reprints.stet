@@ -1,0 +1,70 @@
+// The new sizes that would put a gap right, each of which means printing one part again.
+import ./chain { Step }
+import ./fit
+import ./links { Dimension, Link, Span }
+import ./resizing
+import ./roles
+import ./section { Section }
+import ./study { Study }
+
+pub data Offer { step: Step, was: Int, resized: Dimension }
+
+// Only a dimension of a single printed part is the maker's to change.
+pub fn offer_for(step: Step, by: Int, section: Section) -> Offer? {
+  claim (result is not none)
+    == (step.link.tie is :dimension(it)
+      and is_on_one_printed_part(step.link.span, section)
+      and fit.resized(it.limits, step.is_rightward, by) is not none)
+  claim if result is some(offer) {
+    offer.step == step
+      and step.link.tie is :dimension(it)
+      and offer.was == it.limits.size
+      and offer.resized == Dimension { ..it, limits: offer.resized.limits }
+      and fit.resized(it.limits, step.is_rightward, by) == offer.resized.limits
+  }
+
+  dimension = try step.link.dimension()
+  if section.owner_of(step.link.span)?.material != :printed { return none }
+  limits = try fit.resized(dimension.limits, step.is_rightward, by)
+  Offer { step, was: dimension.limits.size, resized: Dimension { ..dimension, limits } }
+}
+
+spec fn is_on_one_printed_part(span: Span, section: Section) -> Bool {
+  section.faces.get(span.left) is some(left)
+    and section.faces.get(span.right) is some(right)
+    and left.part == right.part
+    and section.parts.get(left.part)?.material == :printed
+}
+
+// Whichever offer is taken, the gap still has its answer, and then it fits. Nothing calls this,
+// which is here to be proved.
+pub fn any_offer_makes_it_fit(study: Study, section: Section, position: Size) -> Bool {
+  require study.suits(section)
+  claim result
+
+  gap = study.gap else return true
+  some(:solved(before)) = study.outcome() else return true
+  :move_gap(by) = fit.remedy(before.tightest, before.loosest, gap.wanted) else return true
+  step = before.steps.get(position) else return true
+  offer = offer_for(step, by, section) else return true
+
+  var changed = copy study
+  changed.change_dimension(offer.resized)
+  outcome = changed.outcome()
+  spec growth = if step.is_rightward { by } else { -by }
+  prove study.links[step.at] == step.link
+  prove changed.links[step.at] == Link { span: step.link.span, tie: :dimension(offer.resized) }
+  prove step.link.tie is :dimension(it)
+    and offer.resized.limits.size == it.limits.size + growth
+    and offer.resized.limits.over == it.limits.over
+    and offer.resized.limits.under == it.limits.under
+  prove resizing.has_grown(study.links, changed.links, step.at, growth)
+  proof roles.every_view_gives_the_same_direction(study.links, gap.span)
+  proof resizing.the_gap_moves_as_the_role_says(
+    study.links, changed.links, gap.span, step.at, growth, :tightest,
+  )
+  proof resizing.the_gap_moves_as_the_role_says(
+    study.links, changed.links, gap.span, step.at, growth, :loosest,
+  )
+  outcome is some(:solved(after)) and fit.judge(after.tightest, after.loosest, gap.wanted) == :fits
+}
