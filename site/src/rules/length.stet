@@ -12,15 +12,34 @@ pub type Length = Int where 0 <= it <= longest
 // round, and "1,200", which means different things in different countries.
 pub fn read(typed: Str) -> Length? {
   trimmed = typed.trim()
-  number = (trimmed.strip_suffix("mm") else trimmed).trim()
-  if not number.bytes.any(c => c.is_digit()) { return none }
-  if not number.bytes.all(c => c.is_digit() or c == '.' or c == ',') { return none }
+  read_number((trimmed.strip_suffix("mm") else trimmed).trim())
+}
 
-  (whole, fraction) = number.cut(',')
-  if fraction?.size == 3 and whole != "0" { return none }
+fn read_number(number: [u8]) -> Length? {
+  mark = number.find_where(c => not c.is_digit()) else return from_digits(number, [])
+  (whole, fraction) = (number[..mark], number[mark + 1..])
+  is_point = number[mark] == '.'
+  is_plain_comma = number[mark] == ',' and (fraction.size != 3 or whole == "0")
+  if (is_point or is_plain_comma) and fraction.all(c => c.is_digit()) {
+    from_digits(whole, fraction)
+  } else {
+    none
+  }
+}
 
-  plain = number.replace(",", ".")
-  Length.of((try Millimetres.read("0{plain.strip_suffix(".") else plain}")).units)
+fn from_digits(whole: [u8], fraction: [u8]) -> Length? {
+  if whole.is_empty() and fraction.is_empty() { return none }
+  if fraction.size > 3 and fraction[3..].any(c => c != '0') { return none }
+
+  millimetres = if whole.is_empty() { 0 } else { try whole.parse_digits(10) }
+  if millimetres > longest / 1_000 { return none }
+
+  var microns = millimetres
+  for place in 0..3 {
+    microns = 10 * microns + Int((fraction.get(place) else '0') - '0')
+  }
+
+  Length.of(microns)
 }
 
 // Writes millimetres with two decimals, or with three if it takes three to be exact.

@@ -13,6 +13,16 @@ test "anything doubtful is refused" {
   expect read("9".repeat(40)) is none
 }
 
+test "a second point or comma is refused, even at the end" {
+  // The first of these was once read as 1.2 mm.
+  expect read(each("1,200.", "1,000,", "1.5.", "1.2,", "1,000.5", "1..", "..1")) is none
+}
+
+test "zeros that change nothing are allowed, however many there are" {
+  expect read("1.2000") == 1_200 and read("1,2{"0".repeat(40)}") == 1_200
+  expect read("{"0".repeat(40)}7") == 7_000
+}
+
 test "a third decimal shows only when it matters" {
   expect show(0) == "0.00" and show(40_000) == "40.00" and show(125) == "0.125"
   expect show(-190) == "−0.19" and show(-1) == "−0.001"
