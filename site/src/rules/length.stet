@@ -11,11 +11,21 @@ pub type Length = Int where 0 <= it <= longest
 // Reads millimetres, as in "12", "0.25", ".2", "0,2" or "3 mm". It refuses what it would have to
 // round, and "1,200", which means different things in different countries.
 pub fn read(typed: Str) -> Length? {
+  claim if result is some(microns) { microns_in(without_unit(typed)) == microns }
+
+  // Nothing else is refused, unless it's over ten metres.
+  claim if microns_in(without_unit(typed)) is some(microns) and microns <= 10_000_000 {
+    result is not none
+  }
+
   trimmed = typed.trim()
   read_number((trimmed.strip_suffix("mm") else trimmed).trim())
 }
 
 fn read_number(number: [u8]) -> Length? {
+  claim if result is some(microns) { microns_in(number) == microns }
+  claim if microns_in(number) is some(microns) and microns <= 10_000_000 { result is not none }
+
   mark = number.find_where(c => not c.is_digit()) else return from_digits(number, [])
   (whole, fraction) = (number[..mark], number[mark + 1..])
   is_point = number[mark] == '.'
@@ -28,6 +38,12 @@ fn read_number(number: [u8]) -> Length? {
 }
 
 fn from_digits(whole: [u8], fraction: [u8]) -> Length? {
+  proved require are_digits(whole) and are_digits(fraction)
+  claim if result is some(microns) { exact_microns(whole, fraction) == microns }
+  claim if exact_microns(whole, fraction) is some(microns) and microns <= 10_000_000 {
+    result is not none
+  }
+
   if whole.is_empty() and fraction.is_empty() { return none }
   if fraction.size > 3 and fraction[3..].any(c => c != '0') { return none }
 
@@ -44,11 +60,77 @@ fn from_digits(whole: [u8], fraction: [u8]) -> Length? {
 
 // Writes millimetres with two decimals, or with three if it takes three to be exact.
 pub fn show(microns: Int) -> Text {
+  claim result == (if microns < 0 { "−" } else { "" }) + written(max(microns, -microns))
+
   digits = "{Millimetres.units(microns.abs())}"
   sign = if microns < 0 { "−" } else { "" }
   "{sign}{digits.strip_suffix("0") else digits}"
 }
 
 pub fn show_signed(microns: Int) -> Text {
+  claim result
+    == (if microns < 0 { "−" } else if microns > 0 { "+" } else { "" })
+      + written(max(microns, -microns))
+
   if microns > 0 { "+{show(microns)}" } else { show(microns) }
+}
+
+// What a number of millimetres means, digit by digit. It's none for what isn't one, for what's
+// doubtful, and for what isn't a whole number of microns.
+pub spec fn microns_in(number: [u8]) -> Int? {
+  if number.cut('.') is (whole, some(fraction)) { return exact_microns(whole, fraction) }
+  if number.cut(',') is (whole, some(fraction)) {
+    could_be_thousands = fraction.size == 3 and whole != "0"
+    return if could_be_thousands { none } else { exact_microns(whole, fraction) }
+  }
+
+  exact_microns(number, [])
+}
+
+spec fn exact_microns(whole: [u8], fraction: [u8]) -> Int? {
+  if not (are_digits(whole) and are_digits(fraction)) or whole.size + fraction.size == 0 {
+    return none
+  }
+
+  if any place in 3..fraction.size { fraction[place] != '0' } { return none }
+  1_000 * value_of_digits(whole, 10)
+    + 100 * digit_at(fraction, 0)
+    + 10 * digit_at(fraction, 1)
+    + digit_at(fraction, 2)
+}
+
+spec fn are_digits(text: [u8]) -> Bool {
+  every c in text { '0' <= c <= '9' }
+}
+
+spec fn digit_at(digits: [u8], place: Size) -> Int {
+  if place < digits.size { digit_of(digits[place]) } else { 0 }
+}
+
+pub spec fn without_unit(typed: [u8]) -> [u8] {
+  trimmed = typed.trim()
+  if trimmed.ends_with("mm") { trimmed[..trimmed.size - 2].trim() } else { trimmed }
+}
+
+spec fn written(microns: Int) -> [u8] {
+  require microns >= 0
+
+  decimal(microns / 1_000)
+    + "."
+    + [digit(microns / 100), digit(microns / 10)]
+    + if microns % 10 == 0 { [] } else { [digit(microns)] }
+}
+
+spec fn digit(number: Int) -> u8 { u8(48 + number.floor_mod(10)) }
+
+// After its sign, a figure means exactly the length that it was written for, however large.
+pub proof fn what_is_written_is_exact(microns: Int) {
+  require microns >= 0
+  claim microns_in(written(microns)) == microns
+}
+
+pub proof fn what_is_shown_reads_back(microns: Length) {
+  claim read(show(microns)) == microns
+
+  what_is_written_is_exact(microns)
 }
