@@ -11,12 +11,7 @@ pub type Length = Int where 0 <= it <= longest
 // Reads millimetres, as in "12", "0.25", ".2", "0,2" or "3 mm". It refuses what it would have to
 // round, and "1,200", which means different things in different countries.
 pub fn read(typed: Str) -> Length? {
-  claim if result is some(microns) { microns_in(without_unit(typed)) == microns }
-
-  // Nothing else is refused, unless it's over ten metres.
-  claim if microns_in(without_unit(typed)) is some(microns) and microns <= 10_000_000 {
-    result is not none
-  }
+  claim result == length_in(typed)
 
   trimmed = typed.trim()
   read_number((trimmed.strip_suffix("mm") else trimmed).trim())
@@ -75,9 +70,18 @@ pub fn show_signed(microns: Int) -> Text {
   if microns > 0 { "+{show(microns)}" } else { show(microns) }
 }
 
+// The length that someone typed, if it's a number of millimetres that's no more than ten metres.
+pub spec fn length_in(typed: [u8]) -> Int? {
+  if microns_in(without_unit(typed)) is some(microns) and microns <= 10_000_000 {
+    microns
+  } else {
+    none
+  }
+}
+
 // What a number of millimetres means, digit by digit. It's none for what isn't one, for what's
 // doubtful, and for what isn't a whole number of microns.
-pub spec fn microns_in(number: [u8]) -> Int? {
+spec fn microns_in(number: [u8]) -> Int? {
   if number.cut('.') is (whole, some(fraction)) { return exact_microns(whole, fraction) }
   if number.cut(',') is (whole, some(fraction)) {
     could_be_thousands = fraction.size == 3 and whole != "0"
@@ -107,12 +111,12 @@ spec fn digit_at(digits: [u8], place: Size) -> Int {
   if place < digits.size { digit_of(digits[place]) } else { 0 }
 }
 
-pub spec fn without_unit(typed: [u8]) -> [u8] {
+spec fn without_unit(typed: [u8]) -> [u8] {
   trimmed = typed.trim()
   if trimmed.ends_with("mm") { trimmed[..trimmed.size - 2].trim() } else { trimmed }
 }
 
-spec fn written(microns: Int) -> [u8] {
+pub spec fn written(microns: Int) -> [u8] {
   require microns >= 0
 
   decimal(microns / 1_000)

@@ -52,6 +52,14 @@ fn letter_for(number: Size) -> Text {
 
 // The size and its errors as a drawing gives them, such as "4.00 ±0.05" or "7.00 +0.00/−0.12".
 pub fn Limits.text(self) -> Text {
+  claim result
+    == length.written(@size)
+      + if @over == @under {
+        " ±" + length.written(@over)
+      } else {
+        " +" + length.written(@over) + "/−" + length.written(@under)
+      }
+
   (size, over, under) = (length.show(@size), length.show(@over), length.show(@under))
   if @over == @under { "{size} ±{over}" } else { "{size} +{over}/−{under}" }
 }
