@@ -10,9 +10,40 @@ pub data Range { low: Int, high: Int }
 pub data Stage { step: Step, before: Range, after: Range }
 
 pub fn stages(stack: Stack) -> List<Stage> {
+  claim result.map(stage => stage.step) == shares.ranked(stack)
+  claim every i, stage in result {
+    stage.before
+        == if i == 0 {
+          Range { low: stack.as_designed, high: stack.as_designed }
+        } else {
+          result[i - 1].after
+        }
+      and stage.after.high - stage.before.high
+        == term(stage.step, :loosest) - term(stage.step, :as_designed)
+      and stage.before.low - stage.after.low
+        == term(stage.step, :as_designed) - term(stage.step, :tightest)
+  }
+
+  // The last bar ends at the two extremes.
+  claim result.last() is some(last)
+    and last.after == Range { low: stack.tightest, high: stack.loosest }
+
   var found = List<Stage>()
   var before = Range { low: stack.as_designed, high: stack.as_designed }
-  for step in shares.ranked(stack) {
+  ranking = shares.ranked(stack)
+  prove ranking.sum(step => term(step, :tightest)) == stack.tightest
+  prove ranking.sum(step => term(step, :as_designed)) == stack.as_designed
+  prove ranking.sum(step => term(step, :loosest)) == stack.loosest
+  for at, step in ranking {
+    invariant before
+      == (found.last()?.after else Range { low: stack.as_designed, high: stack.as_designed })
+    invariant before.low - stack.as_designed
+      == ranking[..at].sum(it => term(it, :tightest))
+        - ranking[..at].sum(it => term(it, :as_designed))
+    invariant before.high - stack.as_designed
+      == ranking[..at].sum(it => term(it, :loosest))
+        - ranking[..at].sum(it => term(it, :as_designed))
+
     designed = term(step, :as_designed)
     after = Range {
       low: before.low + term(step, :tightest) - designed,
