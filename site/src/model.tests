@@ -1,0 +1,131 @@
+// A slow, plain model of a marked joint, for the page tests to compare with. It's written from the
+// rules in README.md. It takes the samples' faces and marks as data, and calls none of the page's
+// code to search, add up, rank or write a figure.
+import ./rules/section { Face }
+import ./samples/samples { Sample }
+
+// In microns.
+pub data Sizes { size: Int, over: Int, under: Int }
+
+// A touch has no letter and no sizes.
+pub data Mark { left: Int, right: Int, letter: Text = "", sizes: Sizes? = none }
+
+pub data Model { faces: List<Face>, marks: List<Mark>, gap: (Int, Int), least: Int, most: Int? }
+
+pub fn letter(number: Int) -> Text { "ABCDEFGHIJKLMNOPQRSTUVWXYZ"[number..number + 1] }
+
+pub fn example(sample: Sample) -> Model {
+  study = samples.example(sample)
+  gap = study.gap else panic("each example has a gap")
+  marks = study.links.map(link => match link.tie {
+    :touch => Mark { left: link.span.left, right: link.span.right }
+    :dimension(it) => Mark {
+      left: link.span.left,
+      right: link.span.right,
+      letter: letter(it.number),
+      sizes: Sizes { size: it.limits.size, over: it.limits.over, under: it.limits.under },
+    }
+  })
+
+  Model {
+    faces: samples.drawing(sample).faces,
+    marks,
+    gap: (gap.span.left, gap.span.right),
+    least: gap.wanted.least,
+    most: gap.wanted.most,
+  }
+}
+
+pub fn Model.can_collide(self, left: Int, right: Int) -> Bool {
+  (a, b) = (@faces[left], @faces[right])
+  a.part != b.part
+    and a.facing == :right
+    and b.facing == :left
+    and a.bands.any(one => b.bands.any(other => one.top < other.bottom and other.top < one.bottom))
+}
+
+pub fn Model.are_level(self, one: Int, other: Int) -> Bool { @faces[one].x == @faces[other].x }
+
+// A chain crosses the mark that's at this position.
+pub data Crossing { at: Int, goes_right: Bool }
+
+// Every way from one face to another that doesn't come back to a face.
+pub fn Model.ways(self, visited: [Int], end: Int) -> List<List<Crossing>> {
+  here = visited[visited.size - 1]
+  if here == end { return [[]] }
+
+  var found = List<List<Crossing>>()
+  for at, mark in @marks {
+    there = if here == mark.left {
+      mark.right
+    } else if here == mark.right {
+      mark.left
+    } else {
+      continue
+    }
+
+    if visited.has(there) { continue }
+
+    crossing = Crossing { at, goes_right: @faces[there].x > @faces[here].x }
+    for rest in @ways(visited + [there], end) { found.push([crossing] + rest) }
+  }
+
+  found
+}
+
+pub fn Model.chains(self) -> List<List<Crossing>> { @ways([@gap.0], @gap.1) }
+pub fn Model.are_tied(self, one: Int, other: Int) -> Bool { not @ways([one], other).is_empty() }
+
+// A dimension of the chain, and what it adds at the tightest, as designed and at the loosest.
+pub data Term { letter: Text, opens: Bool, adds: List<Int> }
+
+pub fn Term.spread(self) -> Int { @adds[2] - @adds[0] }
+
+// These are in the chain's order. There are none if the gap has no answer.
+pub fn Model.terms(self) -> List<Term> {
+  [chain] = @chains() else return []
+  chain.filter_map(crossing => {
+    mark = @marks[crossing.at]
+    Sizes { size, over, under } = try mark.sizes
+    sign = if crossing.goes_right { 1 } else { -1 }
+    adds = [size - under, size, size + over].map(it => sign * it).sorted()
+    Term { letter: mark.letter, opens: crossing.goes_right, adds }
+  })
+}
+
+pub fn totals(terms: [Term]) -> List<Int> {
+  [0, 1, 2].map(case => terms.sum(term => term.adds[case]))
+}
+
+pub fn widest_first(terms: [Term]) -> List<Term> {
+  terms.sorted_by(term => (-term.spread(), term.letter[..]))
+}
+
+// The letters of the fewest that make up half of the spread, and of any that tie with them.
+pub fn biggest(terms: [Term]) -> List<Text> {
+  var taken = List<Term>()
+  for term in widest_first(terms) {
+    is_short_of_half = 2 * taken.sum(it => it.spread()) < terms.sum(it => it.spread())
+    if is_short_of_half or taken.last()?.spread() == term.spread() { taken.push(term) }
+  }
+
+  taken.map(term => term.letter)
+}
+
+pub fn share(term: Term, terms: [Term]) -> Text {
+  "{(F64(100 * term.spread()) / F64(terms.sum(it => it.spread()))).round().to_fixed(0)}%"
+}
+
+pub fn mm(microns: Int) -> Text {
+  (whole, rest) = (microns.abs() / 1_000, microns.abs() % 1_000)
+  decimals = if rest % 10 == 0 { (rest / 10).zero_pad(2) } else { rest.zero_pad(3) }
+  "{if microns < 0 { "−" } else { "" }}{whole}.{decimals}"
+}
+
+test "the model gives the elbow's sum as it was done by hand" {
+  terms = example(:elbow).terms()
+  expect totals(terms).map(mm) == ["−0.19", "0.30", "0.59"]
+  expect terms.filter(term => term.opens).map(term => term.letter) == ["A"]
+  expect biggest(terms) == ["A", "B"] and share(widest_first(terms)[0], terms) == "38%"
+  expect example(:shoulder).chains().size == 0 and example(:gripper).chains().size == 2
+}
