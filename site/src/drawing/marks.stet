@@ -9,6 +9,11 @@ pub view CalloutLine(callout: Callout, section: Section) {
   (left, right) = (section.faces[callout.span.left], section.faces[callout.span.right])
   y = callout.y
 
+  // Where there's no room for two arrowheads, they point in from outside. A lone one never does,
+  // since it would then point against the chain.
+  is_cramped = callout.role is not (:opens | :closes) and 0 <= right.x - left.x < 24
+  length = if is_cramped { -11 } else { 11 }
+
   <g
     class="line {kind_of(callout.subject)} role-{callout.role.name}"
     data-span="{left.x} {right.x}"
@@ -18,12 +23,12 @@ pub view CalloutLine(callout: Callout, section: Section) {
     if callout.role == :opens {
       <circle class="end" cx={left.x} cy={y} r="3"/>
     } else {
-      <path class="end leftward" d={arrowhead(left.x, y, 1, right.x - left.x)}/>
+      <path class="end leftward" d={arrowhead(left.x, left.x + length, y)}/>
     }
     if callout.role == :closes {
       <circle class="end" cx={right.x} cy={y} r="3"/>
     } else {
-      <path class="end rightward" d={arrowhead(right.x, y, -1, right.x - left.x)}/>
+      <path class="end rightward" d={arrowhead(right.x, right.x - length, y)}/>
     }
   </g>
 }
@@ -42,11 +47,7 @@ fn extension(face: Face, callout: Callout) -> Text {
   }
 }
 
-// Where there's no room between the faces, the arrowhead points in from outside.
-fn arrowhead(tip: Int, y: Int, inward: Int, room: Int) -> Text {
-  tail = tip + 11 * if 0 <= room < 24 { -inward } else { inward }
-  "M{tip} {y}L{tail} {y - 4}V{y + 4}Z"
-}
+fn arrowhead(tip: Int, tail: Int, y: Int) -> Text { "M{tip} {y}L{tail} {y - 4}V{y + 4}Z" }
 
 pub view CalloutLabel(callout: Callout, section: Section) {
   width = callout.label_width()

@@ -1,0 +1,82 @@
+// Marks up a joint on the page and in the model, side by side.
+import test_tabs { BrowserTab, css, open_tab }
+import ./model { Mark, Model, Sizes, mm }
+import ./samples/samples { Sample }
+import ./steps { fill_limits, press }
+
+pub data Session { tab: BrowserTab, joint: Model, earlier: List<Model> = [] }
+
+pub fn open(sample: Sample) -> Session {
+  tab = open_tab("/")
+  tab.click(sample.label)
+  Session { tab, joint: model.example(sample) }
+}
+
+pub fn Session.face(self, name: Str) -> Int {
+  @joint.faces.find_where(face => face.name == name) else panic("no face is called {name}")
+}
+
+// A change that changes nothing isn't a step to undo.
+fn Session.change(edit self, make_change: fn(edit Model)) {
+  before = copy @joint
+  make_change(edit @joint)
+  if @joint != before { @earlier.push(before) }
+}
+
+pub fn Session.toggle_touch(edit self, left: Int, right: Int) {
+  @tab.click("Touching faces")
+  press(@tab, "{@joint.faces[left].name} touches {@joint.faces[right].name}")
+  touch = Mark { left, right }
+  @change((edit joint) => if joint.marks.find(touch) is some(at) {
+    _ = joint.marks.remove(at)
+  } else {
+    joint.marks.push(touch)
+  })
+}
+
+pub fn Session.add_dimension(edit self, one: Int, other: Int, sizes: Sizes) {
+  @tab.click("Add dimension")
+  press(@tab, @joint.faces[one].name)
+  press(@tab, @joint.faces[other].name)
+  @save_form(sizes)
+
+  var number = 0
+  while @joint.marks.any(mark => mark.letter == model.letter(number)) { number += 1 }
+  added = Mark {
+    left: min(one, other),
+    right: max(one, other),
+    letter: model.letter(number),
+    sizes,
+  }
+
+  @change((edit joint) => joint.marks.push(added))
+}
+
+pub fn Session.resize(edit self, letter: Str, sizes: Sizes) {
+  press(@tab, "Change {letter}")
+  @save_form(sizes)
+  @change(
+    (edit joint) => for edit mark in joint.marks {
+      if mark.letter == letter { mark.sizes = sizes }
+    }
+  )
+}
+
+fn Session.save_form(self, sizes: Sizes) {
+  fill_limits(@tab, mm(sizes.size), mm(sizes.over), mm(sizes.under))
+  @tab.click(css("dialog .primary"))
+}
+
+pub fn Session.remove_dimension(edit self, letter: Str) {
+  press(@tab, "Change {letter}")
+  @tab.click(css("dialog .remove"))
+  @change((edit joint) => joint.marks.retain(mark => mark.letter != letter))
+}
+
+pub fn Session.pick_gap(edit self, one: Int, other: Int) {
+  steps.pick_gap(@tab, @joint.faces[one].name, @joint.faces[other].name)
+  gap = (min(one, other), max(one, other))
+  @change((edit joint) => if joint.gap != gap {
+    joint = Model { ..joint, gap, least: 0, most: none }
+  })
+}
