@@ -166,6 +166,24 @@ fn positions(roles: [Text], wanted: [Str]) -> List<Int> {
   List.filled_by(roles.size, at => Int(at)).filter(at => wanted.has(roles[at]))
 }
 
+// At an extreme, each dimension in the chain keeps its arrow, and gives the limit that leads there.
+pub fn expect_pose(tab: BrowserTab, joint: Model, is_tightest: Bool) {
+  terms = joint.terms()
+  case = if is_tightest { 0 } else { 2 }
+  dimensions = read_dimensions(tab, ".board", joint)
+  for mark in joint.marks {
+    drawn = dimensions.get(mark.letter) else continue
+    expect_direction(drawn, terms)
+    expect drawn.figures == match terms.first_where(term => term.letter == mark.letter) {
+      some(term) =>
+        "{mm(term.adds[case].abs())} {if term.opens == is_tightest { "min" } else { "max" }}"
+      none => figures_for(mark, terms)
+    }
+  }
+
+  expect read_callout(tab, ".board", "of-gap", 1).figures == "Gap {mm(model.totals(terms)[case])}"
+}
+
 test "each example is drawn as the model has it" with test_tabs {
   sample = each(samples.Sample.elbow, :shoulder, :gripper)
   tab = test_tabs.open_tab("/")

@@ -8,8 +8,37 @@ pub data Session { tab: BrowserTab, joint: Model, earlier: List<Model> = [] }
 
 pub fn open(sample: Sample) -> Session {
   tab = open_tab("/")
+  tab.set_frame_rate(2)
   tab.click(sample.label)
   Session { tab, joint: model.example(sample) }
+}
+
+// The example with its chain put right. No two of its errors are alike, so a figure can't be right
+// by coming from the wrong dimension or the wrong limit.
+pub fn with_one_chain(sample: Sample) -> Session {
+  var at = open(sample)
+  match sample {
+    :elbow => {}
+    :shoulder => at.add_dimension(
+      at.face("Spacer, left face"),
+      at.face("Spacer, right face"),
+      Sizes { size: 10_000, over: 0, under: 0 },
+    )
+    :gripper => at.remove_dimension("A")
+  }
+
+  for i, mark in copy at.joint.marks {
+    size = mark.sizes?.size else continue
+    at.resize(mark.letter, Sizes { size, over: 7 + 23 * i, under: 150 - 10 * i })
+  }
+
+  at
+}
+
+// Waits for the parts to stop moving.
+pub fn Session.show(self, pose: Str) {
+  press(@tab, pose)
+  test_tabs.wait(2s)
 }
 
 pub fn Session.face(self, name: Str) -> Int {

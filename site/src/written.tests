@@ -1,0 +1,112 @@
+// Reads the answer and the tables back from the page, and compares them with the model.
+import test_tabs { BrowserTab, css }
+import ./drawn { expect_drawing }
+import ./model { Model, mm }
+
+pub fn expect_screen(tab: BrowserTab, joint: Model) {
+  roles = expect_drawing(tab, ".board", joint)
+  expect_dimensions(tab, ".details", joint, roles)
+  expect_answer(tab, ".answer", joint)
+  expect_sum(tab, joint)
+  expect_chart(tab, joint)
+}
+
+fn column(tab: BrowserTab, table: Str, number: Int) -> List<Text> {
+  tab.texts(css("{table} tbody tr:has(.letter, .total) > :nth-child({number})"))
+}
+
+table effect(role: Str) -> Str {
+  "opens"       => "Opens the gap"
+  "closes"      => "Closes the gap"
+  "unused"      => "Not in the chain"
+  "first_only"  => "Only in chain 1"
+  "second_only" => "Only in chain 2"
+  "shared"      => "In both chains"
+  "neither"     => "In neither chain"
+  "left_end"    => "Tied to the gap's left face"
+  "right_end"   => "Tied to the gap's right face"
+  else          => "Tied to neither face"
+}
+
+fn expect_dimensions(tab: BrowserTab, place: Str, joint: Model, roles: [Text]) {
+  var rows = List<List<Text>>()
+  for at, mark in joint.marks {
+    it = mark.sizes else continue
+    limits = [it.size, it.size - it.under, it.size + it.over].map(mm)
+    rows.push([mark.letter] + limits + [effect(roles[at])])
+  }
+
+  rows.sort()
+  table = "{place} .dimensions"
+  expect tab.texts(css("{table} .letter")) == rows.map(row => row[0])
+  for i in 1..5 { expect column(tab, table, i + 1) == rows.map(row => row[i]) }
+  expect tab.texts(css("{table} .named:has(.major) .letter"))
+    == model.biggest(joint.terms()).sorted()
+}
+
+fn expect_answer(tab: BrowserTab, place: Str, joint: Model) {
+  figures = tab.texts(css("{place} dd"))
+  verdict = tab.texts(css("{place} .verdict > *"))
+  if joint.terms().is_empty() {
+    expect figures == []
+    expect verdict[0] == match joint.chains().size {
+      0 => "The chain is broken"
+      1 => "These faces are marked as touching"
+      else => "Two chains compete"
+    }
+
+    return
+  }
+
+  totals = model.totals(joint.terms())
+  expect tab.texts(css("{place} dt")) == ["Tightest", "As designed", "Loosest"]
+  expect figures == totals.map(total => "{mm(total)} mm")
+
+  (as_a_fit, as_a_distance, miss) = verdict_on(totals[0], totals[2], joint)
+  expect verdict[0]
+    == if joint.can_collide(joint.gap.0, joint.gap.1) { as_a_fit } else { as_a_distance }
+  if miss is some(by) { expect verdict[1].contains(" {mm(by)} mm") }
+}
+
+// The headline for faces that can collide, the one for any others, and by how much the gap misses.
+fn verdict_on(tightest: Int, loosest: Int, joint: Model) -> (Text, Text, Int?) {
+  if loosest < 0 {
+    return ("It always binds", "The faces can swap sides", -loosest)
+  }
+
+  if tightest < 0 {
+    return ("It can bind", "The faces can swap sides", -tightest)
+  }
+
+  if tightest < joint.least {
+    return ("It can be too tight", "It can be too short", joint.least - tightest)
+  }
+
+  if joint.most is some(most) and loosest > most {
+    return ("It can be too loose", "It can be too long", loosest - most)
+  }
+
+  ("It fits", "It stays in range", none)
+}
+
+fn expect_sum(tab: BrowserTab, joint: Model) {
+  terms = joint.terms()
+  expect tab.count(css(".details .sum")) == Int(not terms.is_empty())
+  if terms.is_empty() { return }
+
+  expect tab.texts(css(".sum .letter")) == terms.map(term => term.letter)
+  expect tab.texts(css(".sum .letter.role-opens"))
+    == terms.filter(term => term.opens).map(term => term.letter)
+  for case, total in model.totals(terms) {
+    added = terms.map(term => "{if term.opens { "+" } else { "" }}{mm(term.adds[case])}")
+    expect column(tab, ".sum", case + 2) == added + [mm(total)]
+  }
+}
+
+fn expect_chart(tab: BrowserTab, joint: Model) {
+  terms = joint.terms()
+  charted = if terms.any(term => term.spread() > 0) { model.widest_first(terms) } else { [] }
+  expect tab.texts(css(".chart .letter")) == charted.map(term => term.letter)
+  expect tab.texts(css(".chart .share")) == charted.map(term => model.share(term, terms))
+  expect tab.texts(css(".chart .major .letter")) == model.biggest(terms)
+}
