@@ -44,8 +44,8 @@ fn arrows_on(tab: BrowserTab, line: Str, ends: [Int], y: Int) -> Text {
 }
 
 fn read_callout(tab: BrowserTab, place: Str, kind: Str, number: Int) -> Drawn {
-  label = "{place} :nth-child({number} of .label.{kind})"
-  line = "{place} :nth-child({number} of .line.{kind})"
+  label = "{place} .label.{kind}:nth-child({number} of .label.{kind})"
+  line = "{place} .line.{kind}:nth-child({number} of .line.{kind})"
   [from_x, y, to_x] = numbers(attribute(tab, "{line} .shaft", "d")) else panic("that's no line")
 
   // The label is just above the middle of this line, and so belongs to it.

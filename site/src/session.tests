@@ -1,5 +1,5 @@
 // Marks up a joint on the page and in the model, side by side.
-import test_tabs { BrowserTab, css, open_tab }
+import test_tabs { BrowserTab, css, open_tab, role }
 import ./model { Mark, Model, Sizes, mm }
 import ./samples/samples { Sample }
 import ./steps { fill_limits, press }
@@ -108,4 +108,25 @@ pub fn Session.pick_gap(edit self, one: Int, other: Int) {
   @change((edit joint) => if joint.gap != gap {
     joint = Model { ..joint, gap, least: 0, most: none }
   })
+}
+
+// The fields are filled so that the range is never backward on the way.
+pub fn Session.want(edit self, least: Int, most: Int?) {
+  steps.want(@tab, "Largest", "")
+  @change((edit joint) => joint.most = none)
+  steps.want(@tab, "Smallest", mm(least))
+  @change((edit joint) => joint.least = least)
+  steps.want(@tab, "Largest", most.map(it => mm(it)) else "")
+  @change((edit joint) => joint.most = most)
+}
+
+pub fn Session.undo(edit self) {
+  expect @tab.is_disabled(role(:button, "Undo")) == @earlier.is_empty()
+  @joint = @earlier.pop() else return
+  press(@tab, "Undo")
+}
+
+pub fn Session.reload(edit self) {
+  @tab.reload()
+  @earlier.clear()
 }
