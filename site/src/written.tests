@@ -7,8 +7,52 @@ pub fn expect_screen(tab: BrowserTab, joint: Model) {
   roles = expect_drawing(tab, ".board", joint)
   expect_dimensions(tab, ".details", joint, roles)
   expect_answer(tab, ".answer", joint)
+  if joint.terms().is_empty() {
+    expect tab.texts(css(".answer h2")) == [why_unanswered(joint).0]
+  }
+
   expect_sum(tab, joint)
   expect_chart(tab, joint)
+}
+
+// Presses Print, and reads the sheet with the styles that it has on paper.
+pub fn expect_printout(tab: BrowserTab, joint: Model) {
+  tab.click("Print")
+  tab.set_printing(true)
+  roles = expect_drawing(tab, ".paper", joint)
+  expect_dimensions(tab, ".paper", joint, roles)
+  expect tab.count(css(".paper .blank")) == joint.marks.count(mark => mark.sizes is not none)
+  expect_answer(tab, ".paper", joint)
+
+  about = tab.texts(css(".paper .about"))
+  if joint.terms().is_empty() {
+    expect tab.texts(css(".paper .verdict > *"))
+      == ["The fit hasn't been checked", why_unanswered(joint).1]
+    expect about == []
+  } else {
+    wanted = if joint.most is some(most) { "to {mm(most)} mm" } else { "mm or more" }
+    expect about
+      == ["Gap: {faces_of(joint.gap.0, joint.gap.1, joint)}. Wanted: {mm(joint.least)} {wanted}."]
+  }
+
+  tab.set_printing(false)
+}
+
+// What the screen says, and what the printout does.
+fn why_unanswered(joint: Model) -> (Text, Text) {
+  match joint.chains().size {
+    0 => ("The chain is broken", "The chain of dimensions across the gap is broken.")
+    1 => (
+      "These faces are marked as touching",
+      "The gap's faces are marked as touching, so nothing has been added up.",
+    )
+    else => ("Two chains compete", "Two chains of dimensions compete across the gap.")
+  }
+}
+
+fn faces_of(left: Int, right: Int, joint: Model) -> Text {
+  (from, to) = (joint.faces[left], joint.faces[right])
+  "{from.name} to {if from.part == to.part { to.name_in_part } else { to.name }}"
 }
 
 fn column(tab: BrowserTab, table: Str, number: Int) -> List<Text> {
@@ -33,12 +77,13 @@ fn expect_dimensions(tab: BrowserTab, place: Str, joint: Model, roles: [Text]) {
   for at, mark in joint.marks {
     it = mark.sizes else continue
     limits = [it.size, it.size - it.under, it.size + it.over].map(mm)
-    rows.push([mark.letter] + limits + [effect(roles[at])])
+    rows.push([mark.letter] + limits + [effect(roles[at]), faces_of(mark.left, mark.right, joint)])
   }
 
   rows.sort()
   table = "{place} .dimensions"
   expect tab.texts(css("{table} .letter")) == rows.map(row => row[0])
+  expect tab.texts(css("{table} .named small")) == rows.map(row => row[5])
   for i in 1..5 { expect column(tab, table, i + 1) == rows.map(row => row[i]) }
   expect tab.texts(css("{table} .named:has(.major) .letter"))
     == model.biggest(joint.terms()).sorted()
@@ -49,12 +94,6 @@ fn expect_answer(tab: BrowserTab, place: Str, joint: Model) {
   verdict = tab.texts(css("{place} .verdict > *"))
   if joint.terms().is_empty() {
     expect figures == []
-    expect verdict[0] == match joint.chains().size {
-      0 => "The chain is broken"
-      1 => "These faces are marked as touching"
-      else => "Two chains compete"
-    }
-
     return
   }
 

@@ -51,7 +51,9 @@ view TitleBlock() {
   <header>
     <h2>{bench.sample.title}</h2>
     <p>"Millimetres. Not to scale."</p>
-    if @today is some(day) { <p class="date">{locale.date(day)}</p> }
+    if @today is some(day) {
+      <p class="date"><time datetime="{day}">{locale.date(day)}</time></p>
+    }
   </header>
 }
 

@@ -1,5 +1,9 @@
 import test_tabs { css, open_tab, wait }
+import ../model
+import ../samples/samples { Sample }
+import ../session
 import ../steps { press }
+import ../written { expect_printout }
 
 with test_tabs
 
@@ -31,4 +35,60 @@ test "a printout with no answer says so" {
   tab.set_printing(true)
   expect tab.texts(css(".paper .verdict h2")) == ["The fit hasn't been checked"]
   expect tab.count(css(".paper dd")) == 0
+}
+
+// A test can't see the browser's dialog. But the sheet takes its date when the browser starts to
+// print, so a new date shows that it did.
+test "Print has the browser print, on a sheet with that day's date" {
+  tab = open_tab("/")
+  wait(48h)
+  tab.click("Gripper")
+  expect tab.attribute(css(".paper time"), "datetime") == "2027-03-01"
+  tab.click("Print")
+  expect tab.attribute(css(".paper time"), "datetime") == "2027-03-03"
+  tab.set_printing(true)
+  expect tab.texts(css(".paper header > *"))
+    == ["Gripper slide", "Millimetres. Not to scale.", "Mar 3, 2027"]
+}
+
+test "each example is printed as the model has it" {
+  at = session.open(each(Sample.elbow, :shoulder, :gripper))
+  expect_printout(at.tab, at.joint)
+}
+
+test "each joint's printout follows its marks and its gap, and not its pose" {
+  set_time_limit(2m)
+  var at = session.with_one_chain(each(Sample.elbow, :shoulder, :gripper))
+  at.show("Loosest")
+  expect_printout(at.tab, at.joint)
+  at.want(700, none)
+  expect_printout(at.tab, at.joint)
+
+  // Next comes a long distance, and then two faces that are marked as touching.
+  at.pick_gap(0, at.joint.faces.size - 2)
+  expect_printout(at.tab, at.joint)
+  touch = at.joint.marks.first_where(mark => mark.sizes is none) else panic("each has a touch")
+  at.pick_gap(touch.left, touch.right)
+  expect_printout(at.tab, at.joint)
+}
+
+test "a range that was typed just before Print is the one that's printed" {
+  tab = open_tab("/")
+  tab.type("Largest gap wanted", "0.95")
+  expect_printout(tab, model.Model { ..model.example(:elbow), most: 950 })
+}
+
+test "a drawing with no gap is printed with its limits, and no answer" {
+  tab = open_tab("/")
+  tab.click("Start over")
+  tab.click("Clear all marks")
+  tab.click("Add dimension")
+  press(tab, "Forearm, left face")
+  press(tab, "Forearm, right face")
+  tab.click("Add")
+  tab.set_printing(true)
+  expect tab.texts(css(".paper .verdict > *"))
+    == ["The fit hasn't been checked", "No gap has been picked."]
+  expect tab.texts(css(".paper .figures")) == ["28.50 ±0.20"] and tab.count(css(".paper dd")) == 0
+  expect tab.texts(css(".paper tbody tr > *"))[1..5] == ["28.50", "28.30", "28.70", "No gap picked"]
 }
