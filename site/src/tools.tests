@@ -86,3 +86,14 @@ test "pressing a handle twice in quick succession doesn't zoom the drawing" {
   test_tabs.wait(1s)
   expect tab.bounding_box(css(".board .part.sand")) == before
 }
+
+test "there's a ring just where two parts could rest against each other" {
+  (joint, count) = each(("Elbow", 6), ("Shoulder", 5), ("Gripper", 4))
+  tab = open_tab("/")
+  tab.click(joint)
+  tab.click("Touching faces")
+
+  // Each example has every touch marked, except for the one across its gap.
+  expect tab.count(css(".board .ring")) == count
+    and tab.count(css(".board .ring.marked")) == count - 1
+}

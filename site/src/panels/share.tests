@@ -1,3 +1,4 @@
+import codec
 import test_tabs { css, open_tab }
 import ../steps { copy_address, gap_label, press, resize_hub }
 
@@ -45,4 +46,19 @@ test "a damaged link says so, and changes nothing" {
   tab = open_tab(shared_address().first_bytes(200))
   expect tab.is_visible("That link is damaged, so its marks weren't opened.")
   expect gap_label(tab) == "Gap −0.19 to 0.59"
+}
+
+// Links that have been sent can't be updated, so this one is written out, and not made by the page.
+test "a link in today's format keeps its faces, its limits and its range" {
+  marks = `{"sample":"gripper","study":{"links":[`
+    + `{"span":{"left":1,"right":2},"tie":"touch"},`
+    + `{"span":{"left":1,"right":8},"tie":{"dimension":{"number":2,"name":"Slot",`
+    + `"limits":{"size":26000,"over":100,"under":205}}}}],`
+    + `"gap":{"span":{"left":2,"right":8},"wanted":{"least":25900,"most":27000}},"notes":"PLA"}}`
+  tab = open_tab("/#marks={codec.base64_url(marks)}")
+  expect gap_label(tab) == "Gap 25.795 to 26.10"
+  expect tab.texts(css(".details .dimensions .named"))
+    == ["C Slot Rail, left of slot to right of slot"]
+  expect (tab.value("Smallest gap wanted"), tab.value("Largest gap wanted")) == ("25.90", "27.00")
+  expect tab.value("Notes for whoever makes the parts") == "PLA"
 }

@@ -16,6 +16,11 @@ test "a new dimension takes the first free letter, and the others keep theirs" {
   expect letters(study)[..4] == ["A", "C", "B", "D"] and letters(study)[25..] == ["Z", "AA", "AB"]
 }
 
+test "no letter comes round again, well past ZZZ" {
+  all = List.filled_by(20_000, number => Dimension { number, name: "", limits }.letter())
+  expect Set.of(all).size == all.size and all[701..703] == ["ZZ", "AAA"]
+}
+
 test "what's wanted stays with its gap" {
   var study = Study {}
   study.pick_gap(span(0, 1))
