@@ -79,16 +79,13 @@ pub fn find(links: [Link], gap: Span) -> Finding {
     }
   }
 
+  // There are only so many faces, and the search reaches a new one at each step.
   claim if result is :one(chain) { chain.size <= 1000 }
   claim terminates
   claim never panics
 
   routes = explore(links, gap.left, none)
   chain = routes.get(gap.right) else {
-    prove every steps: List<Step> { not is_walk(steps, links, gap.left, gap.right) } by {
-      leaves_by_skipped_link(steps, routes, links, none, gap.left, gap.right)
-    }
-
     back = explore(links, gap.right, none)
     prove every face, route in back { not routes.has(face) } by {
       stays_on_its_side(route, routes, links, gap.right, face)

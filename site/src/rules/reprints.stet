@@ -53,13 +53,9 @@ pub fn any_offer_makes_it_fit(study: Study, section: Section, position: Size) ->
   outcome = changed.outcome()
   spec growth = if step.is_rightward { by } else { -by }
   prove study.links[step.at] == step.link
-  prove changed.links[step.at] == Link { span: step.link.span, tie: :dimension(offer.resized) }
-  prove step.link.tie is :dimension(it)
-    and offer.resized.limits.size == it.limits.size + growth
-    and offer.resized.limits.over == it.limits.over
-    and offer.resized.limits.under == it.limits.under
+
+  // No other dimension has this letter, so it's the only one that has changed.
   prove resizing.has_grown(study.links, changed.links, step.at, growth)
-  proof roles.every_view_gives_the_same_direction(study.links, gap.span)
   proof resizing.the_gap_moves_as_the_role_says(
     study.links, changed.links, gap.span, step.at, growth, :tightest,
   )

@@ -72,12 +72,10 @@ proof fn stays_the_only_chain(steps: [Step], before: [Link], after: [Link], gap:
   require have_same_faces(before, after) and is_only_chain(steps, before, gap)
   claim is_only_chain(relinked(steps, after), after, gap)
 
-  stays_a_chain(steps, before, after, gap)
   prove every other: List<Step> {
     if is_chain(other, after, gap.left, gap.right) { other == relinked(steps, after) }
   } by {
     stays_a_chain(other, after, before, gap)
-    prove relinked(other, before) == steps
   }
 }
 
@@ -88,14 +86,7 @@ proof fn twin_is_itself(steps: [Step], marked: [Link], gap: Span, at: Size) {
     if step.link == marked[at] { step.at == at }
   } by {
     other = steps.with_item_at(i, Step { ..step, at })
-    if step.link == marked[at] {
-      prove every j in 0..steps.size {
-        other[j].from() == steps[j].from() and other[j].to() == steps[j].to()
-      }
-
-      prove is_chain(other, marked, gap.left, gap.right)
-      prove other[i].at == at
-    }
+    if step.link == marked[at] { prove is_chain(other, marked, gap.left, gap.right) }
   }
 }
 

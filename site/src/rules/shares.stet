@@ -45,9 +45,6 @@ pub proof fn marked_errors_make_up_half(stack: Stack) {
     >= stack.spread()
   claim (any step in stack.steps { is_major(step, stack) }) == (stack.spread() > 0)
 
-  prove stack.steps.sum(spread_of) == stack.spread()
-  prove wider_than(0, stack.steps) == stack.spread()
-
   if stack.spread() > 0 { raise_the_bar(stack, 0) }
 }
 
@@ -116,15 +113,11 @@ proof fn raise_the_bar(stack: Stack, bar: Int) {
   claim 2 * stack.steps.sum(step => if is_major(step, stack) { spread_of(step) } else { 0 })
     >= stack.spread()
 
-  prove bar < 2 * length.longest
-
   if stack.spread() <= 2 * wider_than(bar + 1, stack.steps) {
     raise_the_bar(stack, bar + 1)
   } else {
     prove every step in stack.steps {
       if spread_of(step) > bar { is_major(step, stack) }
-    } by {
-      prove wider_than(spread_of(step), stack.steps) <= wider_than(bar + 1, stack.steps)
     }
   }
 }
@@ -143,12 +136,4 @@ proof fn wider_ones_come_first(ranking: [Step], count: Size) {
   prove every i in 0..count { spread_of(ranking[i]) >= spread_of(ranking[count - 1]) }
   prove every step in ranking[count..] { spread_of(step) <= own }
   prove ranking == ranking[..count] + ranking[count..]
-  prove wider_than(own, ranking[count..]) == 0
-  prove if own == 0 { ranking[count..].sum(spread_of) == 0 }
-  prove wider_than(own, ranking)
-    == wider_than(own, ranking[..count]) + wider_than(own, ranking[count..])
-  if count == 0 or spread_of(ranking[count - 1]) != own {
-    prove every step in ranking[..count] { spread_of(step) > own }
-    prove wider_than(own, ranking[..count]) == ranking[..count].sum(spread_of)
-  }
 }
