@@ -30,8 +30,10 @@ the marks. They're also saved in the browser, and Ctrl+Z undoes a change.
 
 - Only the dimensions in the chain affect the gap. The chain runs from the gap's left face to its
   right. A dimension that it crosses to the right adds, and one that it crosses to the left subtracts.
+  Its one arrowhead points that way, however short it is.
 - The extremes are exact sums of the entered limits. They're worst cases, and not estimates of what's
   likely. Lengths are whole microns, up to 10 m, and one that would need rounding is refused.
+- A length may have one point or comma. "1,200" is refused, since the comma could mark thousands.
 - A broken chain, or two that compete, is shown on the drawing, and gets no answer on screen or on
   paper. Two chains compete even if they'd give the same numbers. If there are more, two show at a time.
 - A gap whose only chain has no dimension in it, because its faces are marked as touching, gets a
@@ -40,35 +42,69 @@ the marks. They're also saved in the browser, and Ctrl+Z undoes a change.
 - A gap whose only chain has a dimension in it always gets its answer, even if that's exactly 0.00.
 - The biggest contributors are the fewest dimensions that make up half of the spread, and any that
   tie with them. Their percentages are rounded, so they may not add up to 100.
-- A gap below zero is an overlap. Between faces that can't collide, a gap is just a distance.
+- A gap below zero is an overlap. Between faces that can't collide, a gap is just a distance. One that
+  can be both too tight and too loose is called too tight.
 - Picking another gap forgets the range that was wanted.
 
 It only looks along one axis, so it knows nothing of tilt, warping or a pin that's tight in its hole.
 
 ## What's proved
 
-These hold for any marks. The claims are in site/src/rules, and don't say that a call ends.
+These hold for any marks and any typing. The claims are in site/src/rules, unless a path is given.
+The search and its totals are proved to finish without a panic. The other claims are about calls that
+return. They all stop at the values that the views are given, and say nothing of what's drawn.
 
-- If there's an answer, its chain is the only one across the gap. If two chains are said to compete,
-  both are real and they differ. If a chain is called broken, there's no way across (chain.stet).
-- Extremes are worked out only for a chain that has a dimension in it, and always for an only chain
-  that has one. If a gap is said to be marked as touching, its only chain is all touches (stack.stet).
-- If the chain's parts are within their limits, the gap is within the two extremes, whatever any other
-  dimension does. Parts within their limits can also reach each extreme exactly (builds.stet).
-- The ranking has each of the chain's dimensions once, widest first, and their spreads add up to the
-  gap's. A smaller error is never highlighted without every larger one (shares.stet).
-- A gap is judged to fit just when both extremes are in the wanted range, and to overlap just when its
-  tightest is below zero. A suggested move brings both extremes into range, and a resized dimension
-  changes the sum by just that much (fit.stet).
-- Faces are numbered from left to right as they're drawn (section.stet).
+- **Typing.** A length is read as exactly the millimetres that its digits say. It's refused just when
+  it isn't a plain number, would need rounding, has a doubtful comma or is over 10 m. A figure is
+  written with its sign and its exact value, and a length reads back the same (length.stet). Each
+  limit, and each end of the wanted range, is what was typed for it. They're refused only for a bad
+  length, a part that could come out as nothing, or a backward range (entry.stet).
+- **Marking.** Adding, changing or removing a dimension, toggling a touch, picking a gap and giving a
+  range each change just that, and leave all else alone. A new dimension gets the first free number,
+  which gives its letter. A change on faces that allow it leaves marks that will load again. The
+  search gets all the marks, and the gap that was picked (study.stet).
+- **The chain.** If there's an answer, its chain is the only one across the gap. If two chains are said
+  to compete, both are real and they differ. If a chain is called broken, there's no way across, and
+  each side lists just the faces that are tied to it (chain.stet).
+- **No answer from nothing.** Extremes are worked out only for a chain that has a dimension in it, and
+  always for an only chain that has one. If a gap is said to be marked as touching, its only chain is
+  all touches (stack.stet).
+- **The extremes.** If the chain's parts are within their limits, the gap is within the two extremes,
+  whatever any other dimension does. Such parts can also reach each extreme exactly (builds.stet).
+- **Directions.** Making a dimension larger moves all three figures up by that much if it's said to
+  open the gap, down if it's said to close it, and otherwise not at all (resizing.stet). A mark is
+  given to a competing chain, or to a side of a break, just when it belongs there (roles.stet).
+- **Contributors.** The ranking has each of the chain's dimensions once, widest first, and their spreads
+  add up to the gap's. The highlighted ones make up at least half, and stop there but for ties. A
+  percentage is the nearest whole one (shares.stet). The ranges for the chart's bars add one
+  dimension's errors at a time, and end at the extremes (site/src/panels/buildup.stet).
+- **Verdicts.** Each of the five is given just when it applies. A suggested move is the smallest that
+  brings both extremes into range (fit.stet). A dimension can be offered for a reprint just when it's
+  on one printed part that can take the move, and taking any offer makes the gap fit (reprints.stet).
+- **Layout.** Faces are numbered from left to right as they're drawn (section.stet), and two stretches
+  that overlap never get the same lane (site/src/drawing/lanes.stet).
+
+## What's checked as it runs
+
+Marks from storage or from a link are checked against their drawing before they're shown. That check
+is proved to pass just the marks that are on faces which allow them, with no number or touch repeated.
 
 ## What's only tested
 
-All that the page shows and does is only tested. That includes reading and writing millimetres, the
-three sample drawings, which links get which color, where the highlighting stops, the guess at what's
-missing from a broken chain, the chart, the magnified picture, the printout, saving, undo and links.
-The page tests compare figures with sums that were done by hand, and the search is also compared with
-a list of every chain, for all 1,024 ways of linking five faces.
+All that the page shows and does is only tested, including that each view and button hands the right
+values to the proved code. So are the three sample drawings, which faces can touch or collide, turning
+a number into a letter, the verdicts' words, the colors, the guess at what's missing from a broken
+chain, the chart's scale, the magnified picture, the printout, saving, undo and links.
+
+- model.tests is a plain model that shares none of the page's searching, sums or formatting. The
+  figures, arrowheads and roles of the drawn marks are read back and compared with it, as are the
+  verdict, the tables and the ranking. That's done for every gap of each joint (marks.tests), and
+  after each change in twelve fixed runs of shuffled edits (edits.tests).
+- The printout's tests press Print in Chromium, and compare each joint's sheet with the model. They
+  don't see the browser's dialog, or how the sheet is split into pages (panels/sheet.tests).
+- After every event in a page test, the marks have to be ones that would load again (bench.stet).
+- Other tests compare figures with sums that were done by hand, and the search with a list of every
+  chain, for all 1,024 ways of linking five faces.
 
 ## The code
 
