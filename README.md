@@ -80,7 +80,8 @@ return. They all stop at the values that the views are given, and say nothing of
   dimension's errors at a time, and end at the extremes (site/src/panels/buildup.stet).
 - **Verdicts.** Each of the five is given just when it applies. A suggested move is the smallest that
   brings both extremes into range (fit.stet). A dimension can be offered for a reprint just when it's
-  on one printed part that can take the move, and taking any offer makes the gap fit (reprints.stet).
+  on one printed part that can take the move. For marks that would load, taking any offer makes the
+  gap fit (reprints.stet).
 - **Layout.** Faces are numbered from left to right as they're drawn (section.stet), and two stretches
   that overlap never get the same lane (site/src/drawing/lanes.stet).
 
