@@ -73,3 +73,12 @@ test "faces that meet can't have a dimension, and the first stays picked" {
   expect tab.value("Name") == "Forearm to right washer"
   expect tab.value(css("#dimension-size")) == "30.10"
 }
+
+test "Enter on the second face opens the form, and adds nothing yet" {
+  tab = open_tab("/")
+  tab.click("Shoulder")
+  tab.press_in(role(:button, "Spacer, left face"), "enter")
+  tab.press_in(role(:button, "Spacer, right face"), "enter")
+  expect gap_label(tab) == "Gap: chain broken"
+  expect tab.is_focused(css("#dimension-size"))
+}
