@@ -100,7 +100,7 @@ fn open_form(callout: Callout) {
   }
 }
 
-// SVG has no buttons of its own.
+// SVG has no buttons of its own. A press may open a form, which mustn't get the same key.
 view Pressable(label: Str, is_pressed: Bool? = none, on.press, children: view(), ...g) {
   <g
     class="pressable"
@@ -110,7 +110,7 @@ view Pressable(label: Str, is_pressed: Bool? = none, on.press, children: view(),
     aria-pressed={is_pressed}
     data-tip={label}
     on.click={on.press()}
-    on.keydown.enter={on.press()}
+    on.keydown.enter.prevent={on.press()}
     on.keydown.space.prevent={on.press()}
     ...
   >
