@@ -97,3 +97,10 @@ test "there's a ring just where two parts could rest against each other" {
   expect tab.count(css(".board .ring")) == count
     and tab.count(css(".board .ring.marked")) == count - 1
 }
+
+test "the room between the bosses isn't said to fit, when what's in it can bind" {
+  tab = open_tab("/")
+  expect tab.texts(css(".answer h2")) == ["It can bind"]
+  steps.pick_gap(tab, "Left cheek, boss", "Right cheek, boss")
+  expect tab.texts(css(".answer h2")) == ["It stays in range"]
+}
