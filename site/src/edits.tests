@@ -114,7 +114,7 @@ fn face_pairs(joint: Model) -> List<(Int, Int)> {
 }
 
 fn can_touch(joint: Model, pair: (Int, Int)) -> Bool {
-  joint.can_collide(pair.0, pair.1) and joint.faces[pair.1].x - joint.faces[pair.0].x <= 20
+  joint.are_facing(pair.0, pair.1) and joint.faces[pair.1].x - joint.faces[pair.0].x <= 20
 }
 
 fn sizes_between(left: Int, right: Int, joint: Model, edit rng: random.Rng) -> Sizes {

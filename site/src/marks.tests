@@ -24,10 +24,10 @@ test "every gap of every joint is shown as the model has it" {
   var at = session.with_one_chain(each(Sample.elbow, :shoulder, :gripper))
   for right in 0..at.joint.faces.size {
     for left in 0..right {
-      if at.joint.are_level(left, right) and not at.joint.can_collide(left, right) { continue }
+      if at.joint.are_level(left, right) and not at.joint.are_facing(left, right) { continue }
       if (left + right) % 2 == 0 { at.pick_gap(left, right) } else { at.pick_gap(right, left) }
       expect_screen(at.tab, at.joint)
-      if at.joint.can_collide(left, right) { expect_poses(at) }
+      if at.joint.are_facing(left, right) { expect_poses(at) }
     }
   }
 }

@@ -36,12 +36,19 @@ pub fn example(sample: Sample) -> Model {
   }
 }
 
-pub fn Model.can_collide(self, left: Int, right: Int) -> Bool {
+pub fn Model.are_facing(self, left: Int, right: Int) -> Bool {
   (a, b) = (@faces[left], @faces[right])
   a.part != b.part
     and a.facing == :right
     and b.facing == :left
     and a.bands.any(one => b.bands.any(other => one.top < other.bottom and other.top < one.bottom))
+}
+
+// As the gap closes, any other face on the way would be reached first. The joint would bind there,
+// and this gap's sum says nothing about that.
+pub fn Model.can_collide(self, left: Int, right: Int) -> Bool {
+  @are_facing(left, right)
+    and @faces.count(face => @faces[left].x <= face.x <= @faces[right].x) == 2
 }
 
 pub fn Model.are_level(self, one: Int, other: Int) -> Bool { @faces[one].x == @faces[other].x }
