@@ -42,8 +42,9 @@ the marks. They're also saved in the browser, and Ctrl+Z undoes a change.
 - A gap whose only chain has a dimension in it always gets its answer, even if that's exactly 0.00.
 - The biggest contributors are the fewest dimensions that make up half of the spread, and any that
   tie with them. Their percentages are rounded, so they may not add up to 100.
-- A gap below zero is an overlap. Between faces that can't collide, a gap is just a distance. One that
-  can be both too tight and too loose is called too tight.
+- A gap below zero is an overlap. One that can be both too tight and too loose is called too tight.
+- Only a gap between faces that can touch, which have a ring, is said to fit or to bind. Any other is
+  just a distance, and its answer says nothing of whether the parts inside it fit.
 - Picking another gap forgets the range that was wanted.
 
 It only looks along one axis, so it knows nothing of tilt, warping or a pin that's tight in its hole.
@@ -93,7 +94,7 @@ is proved to pass just the marks that are on faces which allow them, with no num
 ## What's only tested
 
 All that the page shows and does is only tested, including that each view and button hands the right
-values to the proved code. So are the three sample drawings, which faces can touch or collide, turning
+values to the proved code. So are the three sample drawings, which faces can touch, turning
 a number into a letter, the verdicts' words, the colors, the guess at what's missing from a broken
 chain, the chart's scale, the magnified picture, the printout, saving, undo and links.
 

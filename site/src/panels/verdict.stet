@@ -5,8 +5,9 @@ import ../rules/section { Section }
 import ../rules/stack { Case, Stack }
 import ../rules/study { Gap }
 
-// Only faces that look at each other can bind. Between any others, a gap is just a distance.
-table headline(verdict: Verdict, can_collide: Bool) -> Str {
+// Only faces that can touch can bind. Between any others a gap is just a distance, and its sum says
+// nothing of whether the parts in it fit.
+table headline(verdict: Verdict, can_touch: Bool) -> Str {
   :always_overlaps                 | true  => "It always binds"
   :can_overlap                     | true  => "It can bind"
   :can_be_tight                    | true  => "It can be too tight"
@@ -42,7 +43,7 @@ pub view Headline(stack: Stack, gap: Gap, section: Section) {
   verdict = fit.judge(stack.tightest, stack.loosest, gap.wanted)
 
   <div class="verdict {tone(verdict)}">
-    <h2>{headline(verdict, not section.facing_bands(gap.span).is_empty())}</h2>
+    <h2>{headline(verdict, section.can_touch(gap.span))}</h2>
     <p>{explain(verdict, stack, gap)}</p>
   </div>
 }

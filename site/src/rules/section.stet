@@ -125,7 +125,7 @@ pub fn Section.modeled_size(self, span: Span) -> Int {
   @faces[span.right].modeled_at - @faces[span.left].modeled_at
 }
 
-// Where two faces of different parts look straight at each other, and so could collide.
+// Where two faces of different parts look straight at each other, whatever lies between them.
 pub fn Section.facing_bands(self, span: Span) -> List<Band> {
   (left, right) = (@faces[span.left], @faces[span.right])
   if left.part == right.part or left.facing != :right or right.facing != :left { return [] }
