@@ -62,3 +62,15 @@ test "a link in today's format keeps its faces, its limits and its range" {
   expect (tab.value("Smallest gap wanted"), tab.value("Largest gap wanted")) == ("25.90", "27.00")
   expect tab.value("Notes for whoever makes the parts") == "PLA"
 }
+
+test "Undo brings back marks that a link replaced, after work on another joint in another tab" {
+  address = shared_address()
+  first = open_tab("/")
+  resize_hub(first, "28.2")
+  second = open_tab(address)
+  second.click("Replace")
+  first.click("Gripper")
+  press(first, "Remove G")
+  press(second, "Undo")
+  expect gap_label(second) == "Gap 0.11 to 0.89"
+}
