@@ -1,0 +1,66 @@
+// Two tabs share what's saved. Neither may undo the other's work, or lose its own for no reason.
+import random
+import test_tabs { BrowserTab, css, open_tab, role }
+import ./samples/samples { Sample }
+import ./steps { press }
+
+with test_tabs
+
+const notes = "Notes for whoever makes the parts"
+
+// A joint's notes after each step that can be undone or redone, and the tab that took those steps.
+data Past { versions: List<Text> = [""], at: Int = 0, author: Int? = none }
+
+test "a tab can undo and redo its work on a joint until another changes that same joint" {
+  set_time_limit(2m)
+  var rng = random.new(each(0..3))
+  tabs = [open_tab("/"), open_tab("/")]
+  var pasts = Sample.all.map(_ => Past {})
+  for turn in 0..30 {
+    (who, joint) = (rng.below(2), Sample.all[rng.below(3)])
+    tab = tabs[who]
+    edit past = pasts[Int(joint)]
+    tab.click(joint.label)
+
+    can_undo = past.author == who and past.at > 0
+    can_redo = past.author == who and past.at < past.versions.size - 1
+    expect tab.is_enabled(role(:button, "Undo")) == can_undo
+    expect tab.is_enabled(role(:button, "Redo")) == can_redo
+
+    if can_redo and rng.below(2) == 0 {
+      press(tab, "Redo")
+      past.at += 1
+    } else if can_undo and rng.below(3) > 0 {
+      press(tab, "Undo")
+      past.at -= 1
+    } else {
+      write(tab, "{turn}")
+      first = if past.author == who { 0 } else { past.at }
+      versions = past.versions[first..past.at + 1] + ["{turn}"]
+      past = Past { at: versions.size - 1, versions, author: who }
+    }
+
+    expect tab.value(notes) == past.versions[past.at]
+  }
+}
+
+// Visiting another joint ends the run of typing, so that the next is a step of its own.
+fn write(tab: BrowserTab, text: Str) {
+  tab.type(notes, text)
+  [shown] = tab.texts(css("[role=tab][aria-selected=true]")) else panic("one joint is open")
+  tab.click(if shown == "Elbow" { "Gripper" } else { "Elbow" })
+  tab.click(shown)
+}
+
+test "a form or a held face is dropped just when another tab changes its joint" {
+  (mine, theirs) = (each(Sample.elbow, :shoulder), each(Sample.elbow, :shoulder, :gripper))
+  (control, half_done) =
+    each(("[aria-label='Change B']", "dialog"), (":nth-child(1 of .face) > .pressable", ".held"))
+  (tab, other) = (open_tab("/"), open_tab("/"))
+  tab.click(mine.label)
+  tab.click(css(control))
+  expect tab.count(css(half_done)) == 1
+  other.click(theirs.label)
+  other.type(notes, "PLA")
+  expect tab.count(css(half_done)) == Int(mine != theirs)
+}
