@@ -46,6 +46,8 @@ the marks. They're also saved in the browser, and Ctrl+Z undoes a change.
 - Only a gap between faces that can touch, which have a ring, is said to fit or to bind. Any other is
   just a distance, and its answer says nothing of whether the parts inside it fit.
 - Picking another gap forgets the range that was wanted.
+- Each joint has its own Undo. It lasts until the page is left, or another tab changes that joint,
+  which also closes an open form for it.
 
 It only looks along one axis, so it knows nothing of tilt, warping or a pin that's tight in its hole.
 

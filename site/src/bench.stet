@@ -10,8 +10,12 @@ import ./tools
 // A joint that isn't here still has its example.
 data Saved is Json { studies: Map<Sample, Study> = Map() }
 
-live store =
-  storage.slot("studies", Saved {}, from_text: read_saved, on.outside_change: start_afresh())
+fn Saved.study_of(self, joint: Sample) -> Study { @studies.get(joint) else samples.example(joint) }
+
+live store = storage.slot("studies", Saved {}, from_text: read_saved, on.outside_change: catch_up())
+
+// What this tab last saved or heard of, which shows what another tab has changed.
+var known = @store.value
 
 live last_opened = storage.slot("last-opened", Sample.elbow)
 
@@ -40,16 +44,18 @@ fn read_saved(text: Str) -> Saved? {
   }
 }
 
-// Another tab has saved something, which Undo or an open form would overwrite.
-fn start_afresh() {
-  @histories.clear()
-  @is_typing = false
-  tools.let_go()
+// Undo or an open form would overwrite what another tab has saved, but only on the same joint.
+fn catch_up() {
+  changed = Sample.all.filter(joint => study_of(joint) != @known.study_of(joint))
+  @known = @store.value
+  @histories.retain((joint, _) => not changed.has(joint))
+  if changed.has(@sample) {
+    @is_typing = false
+    tools.let_go()
+  }
 }
 
-pub fn study_of(joint: Sample) -> Study {
-  @store.value.studies.get(joint) else samples.example(joint)
-}
+pub fn study_of(joint: Sample) -> Study { @store.value.study_of(joint) }
 
 pub fn open(chosen: Sample) {
   tools.let_go()
@@ -96,4 +102,5 @@ fn save(changed: Study) {
   @is_typing = false
   joint = @sample
   @store.change(saved => saved.studies[joint] = copy changed)
+  @known.studies[joint] = changed
 }

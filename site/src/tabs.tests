@@ -64,3 +64,19 @@ test "a form or a held face is dropped just when another tab changes its joint" 
   other.type(notes, "PLA")
   expect tab.count(css(half_done)) == Int(mine != theirs)
 }
+
+test "a change that's only noticed while saving takes away Undo for its own joint alone" {
+  elsewhere = open_tab("/", browser: "elsewhere")
+  elsewhere.click("Gripper")
+  elsewhere.type(notes, "theirs")
+
+  tab = open_tab("/")
+  tab.click("Gripper")
+  tab.type(notes, "mine")
+  tab.click("Elbow")
+  tab.store(:local, "studies", elsewhere.stored(:local, "studies"), is_heard: false)
+  tab.type(notes, "PLA")
+  expect tab.is_enabled(role(:button, "Undo"))
+  tab.click("Gripper")
+  expect tab.value(notes) == "theirs" and tab.is_disabled(role(:button, "Undo"))
+}

@@ -66,7 +66,10 @@ pub view ReplaceQuestion() {
 
   <dialog.AlertDialog class="confirm" aria-labelledby="replace-title" on.close={@offered = none}>
     <h2 id="replace-title">"Replace your marks on the {shared.sample.label.lower_ascii()}?"</h2>
-    <p>"This link has different ones. Undo can bring yours back until you leave the page."</p>
+    <p>
+      "This link has different ones. Undo can bring yours back until you leave the page, "
+      "or change this joint in another tab."
+    </p>
     <div class="confirm-buttons">
       <button on.click={@offered = none}>"Keep mine"</button>
       <button class="primary" on.click={accept(shared)}>"Replace"</button>
