@@ -41,3 +41,14 @@ test "there's no sum without one chain, and a bare drawing says so" {
   tab.click("Clear all marks")
   expect tab.is_visible("There are no dimensions yet.")
 }
+
+const notes = "Notes for whoever makes the parts"
+
+test "redoing in one joint's notes doesn't bring in another's" {
+  tab = open_tab("/")
+  tab.type(notes, "PETG")
+  tab.press("ctrl+z")
+  tab.click("Gripper")
+  tab.press_in(notes, "ctrl+shift+z")
+  expect tab.value(notes) == ""
+}
