@@ -19,15 +19,7 @@ pub view Details() {
       >
         view last_cell(link) { <ChangeButton link={link}/> }
       </DimensionTable>
-      <label class="notes">
-        "Notes for whoever makes the parts"
-        <textarea
-          placeholder="These are printed with the drawing."
-          maxlength="1000"
-          value={bench.study.notes}
-          on.input={bench.write_notes(value)}
-        ></textarea>
-      </label>
+      <Notes key={bench.sample}/>
     </section>
     if bench.outcome is some(:solved(stack)) {
       <section>
@@ -37,6 +29,34 @@ pub view Details() {
       </section>
     }
   </div>
+}
+
+// The browser keeps its own undo for a field, and would replay it on notes that came from
+// elsewhere. So those get a new field.
+view Notes() {
+  var in_field = bench.study.notes
+  var replacements = 0
+
+  task follow_the_study {
+    restart on bench.study.notes
+
+    if bench.study.notes != @in_field { @replacements += 1 }
+    @in_field = bench.study.notes
+  }
+
+  <label class="notes">
+    "Notes for whoever makes the parts"
+    <textarea
+      key={@replacements}
+      placeholder="These are printed with the drawing."
+      maxlength="1000"
+      value={bench.study.notes}
+      on.input={
+        @in_field = value
+        bench.write_notes(value)
+      }
+    ></textarea>
+  </label>
 }
 
 view ChangeButton(link: Link) {
