@@ -72,8 +72,9 @@ return. They all stop at the values that the views are given, and say nothing of
 - **No answer from nothing.** Extremes are worked out only for a chain that has a dimension in it, and
   always for an only chain that has one. If a gap is said to be marked as touching, its only chain is
   all touches (stack.stet).
-- **The extremes.** If the chain's parts are within their limits, the gap is within the two extremes,
-  whatever any other dimension does. Such parts can also reach each extreme exactly (builds.stet).
+- **The extremes.** If the chain's parts are within their limits, and touch where they're marked to,
+  the gap is within the two extremes, whatever any other dimension does. Such parts can also reach each
+  extreme exactly (builds.stet).
 - **Directions.** Making a dimension larger moves all three figures up by that much if it's said to
   open the gap, down if it's said to close it, and otherwise not at all (resizing.stet). A mark is
   given to a competing chain, or to a side of a break, just when it belongs there (roles.stet).
@@ -81,12 +82,15 @@ return. They all stop at the values that the views are given, and say nothing of
   add up to the gap's. The highlighted ones make up at least half, and stop there but for ties. A
   percentage is the nearest whole one (shares.stet). The ranges for the chart's bars add one
   dimension's errors at a time, and end at the extremes (site/src/panels/buildup.stet).
-- **Verdicts.** Each of the five is given just when it applies. A suggested move is the smallest that
-  brings both extremes into range (fit.stet). A dimension can be offered for a reprint just when it's
-  on one printed part that can take the move. For marks that would load, taking any offer makes the
-  gap fit (reprints.stet).
-- **Layout.** Faces are numbered from left to right as they're drawn (section.stet), and two stretches
-  that overlap never get the same lane (site/src/drawing/lanes.stet).
+- **Verdicts.** Each of the five is given just when the extremes call for it. Whether it's worded as a
+  fit or as a distance is only tested. A suggested move is the smallest that brings both extremes into
+  range (fit.stet).
+- **Reprints.** A dimension can be offered just when it's on one printed part, and its new size is at
+  most 10 m and can't come out as nothing. For marks that would load, taking any offer brings the picked
+  gap into range (reprints.stet). That says nothing of other gaps, or of whether the part could be made.
+- **Layout.** Faces are numbered from left to right as they're drawn (section.stet). The order of two
+  that meet is only tested. Two stretches that overlap never get the same lane
+  (site/src/drawing/lanes.stet).
 
 ## What's checked as it runs
 
@@ -106,6 +110,9 @@ chain, the chart's scale, the magnified picture, the printout, saving, undo and 
   after each change in twelve fixed runs of shuffled edits (edits.tests).
 - The printout's tests press Print in Chromium, and compare each joint's sheet with the model. They
   don't see the browser's dialog, or how the sheet is split into pages (panels/sheet.tests).
+- Two tabs take turns to change, undo and redo, against a plain record of each joint's past
+  (tabs.tests). Enter and Space are compared with a click on the shoulder's handles
+  (drawing/handles.tests).
 - After every event in a page test, the marks have to be ones that would load again (bench.stet).
 - Other tests compare figures with sums that were done by hand, and the search with a list of every
   chain, for all 1,024 ways of linking five faces.
