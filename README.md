@@ -11,6 +11,24 @@ Chromium.
     stet prove          # proves the claims
     stet release        # writes the site to site/dist
 
+## Questions for the owner
+
+The spec doesn't settle these. The first two could waste a print, so decide them before a release.
+
+1. **Should a reprint be checked against the joint's other gaps?** Only the picked gap is checked. On an
+   elbow that fits, ask for at most 31.70 between the bosses and take the first offer: that distance is
+   then in range, and the joint can bind by 0.40. The page could warn of that, or leave the offer out.
+2. **Should a reprint keep its part's shape?** If the left cheek is 8 thick, and 12 over its boss, a hub
+   of 33 gets an offer to make the cheek 13.24 thick, which buries the boss. Offers that put a part's
+   faces out of order could be left out.
+3. **Should the page say when saved marks can't be read?** It shows the three examples without a word,
+   and keeps the old text in the browser as "studies.unread". It could show a notice.
+4. **Should marks outlast a crash?** A browser that's killed loses its latest saves, up to a minute of
+   them. Stet's `:unsent` storage would keep them, but marks that are saved now would have to be moved.
+5. **Should Clear all marks keep the notes?** It clears them too, and Undo ends when the page is left.
+6. **Should "28,125" be read as 28.125?** It's refused, without saying that the comma is why. Someone
+   whose keypad has no point has to type "28,1250".
+
 ## Using it
 
 There are three joints from a robot arm, each with an example to start from. The elbow can bind, the
