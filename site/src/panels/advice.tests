@@ -1,5 +1,5 @@
 import test_tabs { BrowserTab, css, open_tab }
-import ../steps { extremes, press, resize_hub, want }
+import ../steps { extremes, pick_gap, press, resize_hub, want }
 
 with test_tabs
 
@@ -56,4 +56,27 @@ test "a range that's backward is held until it's mended, and Undo puts the field
   expect tab.texts(css(".advice h3")) == ["Open the gap by 2.19 mm"]
   press(tab, "Undo")
   expect (tab.value("Smallest gap wanted"), tab.value("Largest gap wanted")) == ("0.10", "1.00")
+}
+
+fn offers(tab: BrowserTab) -> List<Text> {
+  sizes = tab.texts(css(".offer b"))
+  letters = tab.texts(css(".offer .letter"))
+  List.filled_by(sizes.size, i => "{letters[i]} {sizes[i]}")
+}
+
+fn pick_bosses(tab: BrowserTab) { pick_gap(tab, "Left cheek, boss", "Right cheek, boss") }
+
+test "no reprint is offered that would make a good elbow bind" {
+  tab = open_tab("/")
+  resize_hub(tab, "28.21")
+  pick_bosses(tab)
+  want(tab, "Largest", "31.70")
+  expect tab.texts(css(".advice h3")) == ["Close the gap by 0.50 mm"]
+  expect offers(tab) == []
+
+  // The elbow has 0.10 to spare, and may use up just that much.
+  want(tab, "Largest", "32.099")
+  expect offers(tab) == []
+  want(tab, "Largest", "32.10")
+  expect offers(tab) == ["A 39.90", "C 4.10", "D 4.10"]
 }
