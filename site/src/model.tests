@@ -2,6 +2,7 @@
 // rules in README.md. It takes the samples' faces and marks as data, and calls none of the page's
 // code to search, add up, rank or write a figure.
 import ./rules/section { Face }
+import ./rules/study { Study }
 import ./samples/samples { Sample }
 
 // In microns.
@@ -10,13 +11,21 @@ pub data Sizes { size: Int, over: Int, under: Int }
 // A touch has no letter and no sizes.
 pub data Mark { left: Int, right: Int, letter: Text = "", sizes: Sizes? = none }
 
-pub data Model { faces: List<Face>, marks: List<Mark>, gap: (Int, Int), least: Int, most: Int? }
+pub data Model {
+  faces: List<Face>,
+  is_printed: List<Bool>,
+  marks: List<Mark>,
+  gap: (Int, Int),
+  least: Int,
+  most: Int?,
+}
 
 pub fn letter(number: Int) -> Text { "ABCDEFGHIJKLMNOPQRSTUVWXYZ"[number..number + 1] }
 
-pub fn example(sample: Sample) -> Model {
-  study = samples.example(sample)
-  gap = study.gap else panic("each example has a gap")
+pub fn example(sample: Sample) -> Model { of(sample, samples.example(sample)) }
+
+pub fn of(sample: Sample, study: Study) -> Model {
+  gap = study.gap else panic("a model needs a gap")
   marks = study.links.map(link => match link.tie {
     :touch => Mark { left: link.span.left, right: link.span.right }
     :dimension(it) => Mark {
@@ -29,6 +38,7 @@ pub fn example(sample: Sample) -> Model {
 
   Model {
     faces: samples.drawing(sample).faces,
+    is_printed: samples.drawing(sample).parts.map(part => part.material == :printed),
     marks,
     gap: (gap.span.left, gap.span.right),
     least: gap.wanted.least,
@@ -121,6 +131,65 @@ pub fn biggest(terms: [Term]) -> List<Text> {
 
 pub fn share(term: Term, terms: [Term]) -> Text {
   "{(F64(100 * term.spread()) / F64(terms.sum(it => it.spread()))).round().to_fixed(0)}%"
+}
+
+// How far the gap has to move to come into range. It's none if no move is needed, or none would do.
+pub fn Model.move(self) -> Int? {
+  if @terms().is_empty() { return none }
+
+  sums = totals(@terms())
+  (too_tight_by, too_loose_by) = (@least - sums[0], @most.map(most => sums[2] - most))
+  if too_loose_by is some(excess) {
+    if too_tight_by + excess > 0 { return none }
+    if excess > 0 { return -excess }
+  }
+
+  if too_tight_by > 0 { too_tight_by } else { none }
+}
+
+// A new size for one dimension, and the harm that it would do.
+pub data Reprint { letter: Text, size: Int, binds: Bool }
+
+// Each one is tried out, by working the whole joint out again with its new size.
+pub fn Model.reprints(self) -> List<Reprint> {
+  by = @move() else return []
+  widest_first(@terms()).filter_map(term => {
+    at = @marks.find_where(mark => mark.letter == term.letter) else panic("a term is a mark")
+    sizes = @marks[at].sizes else panic("a term has sizes")
+    size = sizes.size + if term.opens { by } else { -by }
+    part = @faces[@marks[at].left].part
+    if part != @faces[@marks[at].right].part or not @is_printed[part] { return none }
+    if size <= sizes.under or size > 10_000_000 { return none }
+
+    var after = copy self
+    after.marks[at].sizes = Sizes { ..sizes, size }
+    drops = drops_between(self, after)
+    Reprint {
+      letter: term.letter,
+      size,
+      binds: drops.any(it => @can_collide(it.left, it.right) and it.tightest < 0),
+    }
+  })
+}
+
+// Two faces that have an answer, whose tightest has gone down to this.
+data Drop { left: Int, right: Int, tightest: Int }
+
+// It's 0 for faces that have no answer, so those never drop.
+pub fn Model.tightest(self, left: Int, right: Int) -> Int {
+  totals(Model { ..self, gap: (left, right) }.terms())[0]
+}
+
+fn drops_between(before: Model, after: Model) -> List<Drop> {
+  var drops = List<Drop>()
+  for right in 0..before.faces.size {
+    for left in 0..right {
+      (was, now) = (before.tightest(left, right), after.tightest(left, right))
+      if now < was { drops.push(Drop { left, right, tightest: now }) }
+    }
+  }
+
+  drops
 }
 
 pub fn mm(microns: Int) -> Text {

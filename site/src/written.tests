@@ -13,6 +13,7 @@ pub fn expect_screen(tab: BrowserTab, joint: Model) {
 
   expect_sum(tab, joint)
   expect_chart(tab, joint)
+  expect_offers(tab, joint)
 }
 
 // Presses Print, and reads the sheet with the styles that it has on paper.
@@ -148,4 +149,11 @@ fn expect_chart(tab: BrowserTab, joint: Model) {
   expect tab.texts(css(".chart .letter")) == charted.map(term => term.letter)
   expect tab.texts(css(".chart .share")) == charted.map(term => model.share(term, terms))
   expect tab.texts(css(".chart .major .letter")) == model.biggest(terms)
+}
+
+fn expect_offers(tab: BrowserTab, joint: Model) {
+  harmless = joint.reprints().filter(it => not it.binds)
+  shown = harmless[..min(harmless.size, 3)]
+  expect tab.texts(css(".offer .letter")) == shown.map(it => it.letter)
+  expect tab.texts(css(".offer b")) == shown.map(it => mm(it.size))
 }

@@ -2,7 +2,7 @@
 import ../bench
 import ../rules/fit { Wanted }
 import ../rules/length { show }
-import ../rules/reprints { offer_for }
+import ../rules/reprints
 import ../rules/roles { role_in_chain }
 import ../rules/shares
 import ../rules/stack { Stack }
@@ -13,13 +13,13 @@ const most_offers = 3
 pub view Advice(stack: Stack, wanted: Wanted) {
   match fit.remedy(stack.tightest, stack.loosest, wanted) {
     :nothing => {}
-    :move_gap(by) => <Resizing stack={stack} by={by}/>
+    :move_gap(by) => <Resizing by={by}/>
     :cut_errors(by) => <Tightening stack={stack} by={by}/>
   }
 }
 
-view Resizing(stack: Stack, by: Int) {
-  offers = shares.ranked(stack).filter_map(step => offer_for(step, by, bench.section))
+view Resizing(by: Int) {
+  offers = reprints.offers(bench.study, bench.section)
 
   <section class="advice">
     <h3>

@@ -1,13 +1,40 @@
 // The new sizes that would put a gap right, each of which means printing one part again.
 import ./chain { Step }
 import ./fit
+import ./harms { binds_more }
 import ./links { Dimension, Link, Span }
 import ./resizing
 import ./roles
 import ./section { Section }
+import ./shares
 import ./study { Study }
 
 pub data Offer { step: Step, was: Int, resized: Dimension }
+
+pub fn offers(study: Study, section: Section) -> List<Offer> {
+  // An offer is left out just when taking it would make the joint bind, or bind more.
+  claim if study.suits(section) {
+    result == candidates(study, section)
+      .filter(offer => not binds_more(study.links, marks_after(offer, study), section))
+  }
+
+  candidates(study, section)
+}
+
+// The marks as they are once the offer has been taken.
+spec fn marks_after(offer: Offer, study: Study) -> List<Link> {
+  var changed = copy study
+  changed.change_dimension(offer.resized)
+  changed.links
+}
+
+// Every reprint that would put the picked gap right, with the widest limits first.
+fn candidates(study: Study, section: Section) -> List<Offer> {
+  gap = study.gap else return []
+  some(:solved(stack)) = study.outcome() else return []
+  :move_gap(by) = fit.remedy(stack.tightest, stack.loosest, gap.wanted) else return []
+  shares.ranked(stack).filter_map(step => offer_for(step, by, section))
+}
 
 // Only a dimension of a single printed part is the maker's to change.
 pub fn offer_for(step: Step, by: Int, section: Section) -> Offer? {
