@@ -15,9 +15,6 @@ Chromium.
 
 The spec doesn't settle these. The first two could waste a print, so decide them before a release.
 
-1. **Should a reprint be checked against the joint's other gaps?** Only the picked gap is checked. On an
-   elbow that fits, ask for at most 31.70 between the bosses and take the first offer: that distance is
-   then in range, and the joint can bind by 0.40. The page could warn of that, or leave the offer out.
 2. **Should a reprint keep its part's shape?** If the left cheek is 8 thick, and 12 over its boss, a hub
    of 33 gets an offer to make the cheek 13.24 thick, which buries the boss. Offers that put a part's
    faces out of order could be left out.
@@ -63,6 +60,8 @@ the marks. They're also saved in the browser, and Ctrl+Z undoes a change.
 - A gap below zero is an overlap. One that can be both too tight and too loose is called too tight.
 - Only a gap between faces that can touch, which have a ring, is said to fit or to bind. Any other is
   just a distance, and its answer says nothing of whether the parts inside it fit.
+- A reprint is left out if, between any two faces that can touch, the tightest gap would be below zero
+  and lower than it is now. Exactly zero is allowed, and so is an overlap that gets no worse.
 - Picking another gap forgets the range that was wanted.
 - Each joint has its own Undo. It lasts until the page is left, or another tab changes that joint,
   which also closes an open form for it.

@@ -80,3 +80,28 @@ test "no reprint is offered that would make a good elbow bind" {
   want(tab, "Largest", "32.10")
   expect offers(tab) == ["A 39.90", "C 4.10", "D 4.10"]
 }
+
+test "a reprint may leave an overlap that's no worse, or one that the marks can't show" {
+  tab = open_tab("/")
+  pick_bosses(tab)
+
+  // These cut the overlap from 0.19 to 0.09, and the next would make it 0.20.
+  want(tab, "Smallest", "31.80")
+  expect offers(tab) == ["A 40.10", "C 3.90", "D 3.90"]
+  want(tab, "Smallest", "0")
+  want(tab, "Largest", "32.19")
+  expect offers(tab) == []
+
+  // Without the hub, the fit can't be worked out.
+  press(tab, "Change B, Forearm hub")
+  tab.click("Remove")
+  expect offers(tab) == ["A 39.99", "C 4.01", "D 4.01"]
+}
+
+test "a reprint that leaves the fit alone is still offered" {
+  tab = open_tab("/")
+  resize_hub(tab, "28.21")
+  pick_gap(tab, "Left cheek, outside", "Right cheek, inside")
+  want(tab, "Largest", "48.00")
+  expect offers(tab) == ["G 7.60"]
+}

@@ -1,7 +1,8 @@
 // What a new size can do to the rest of a joint, away from the gap that was picked.
 import ./links { Link, Span }
+import ./roles { role_of }
 import ./section { Section }
-import ./stack { solve }
+import ./stack { Stack, solve }
 
 // Some two faces that can touch have an answer, and at the tightest they overlap by more than they
 // did.
@@ -14,4 +15,26 @@ pub spec fn binds_more(before: [Link], after: [Link], section: Section) -> Bool 
       and now.tightest < 0
       and now.tightest < was.tightest
   }
+}
+
+// The answers between faces that can touch. A new size changes no chain, so each is searched for
+// once, however many sizes are tried.
+pub fn clearances(marked: [Link], section: Section) -> List<Stack> {
+  section.spans().filter(span => section.can_touch(span)).filter_map(span => match solve(marked, span) {
+    :solved(stack) => stack
+    else => none
+  })
+}
+
+// Whether one of these would overlap, or overlap more, if the dimension grew by this much.
+pub fn would_bind(link: Link, growth: Int, clearances: [Stack]) -> Bool {
+  clearances.any(stack => {
+    move = match role_of(link, :solved(stack)) {
+      :opens => growth
+      :closes => -growth
+      else => 0
+    }
+
+    move < 0 and stack.tightest + move < 0
+  })
 }

@@ -11,6 +11,8 @@ import ./study { Study }
 
 pub data Offer { step: Step, was: Int, resized: Dimension }
 
+fn Offer.growth(self) -> Int { @resized.limits.size - @was }
+
 pub fn offers(study: Study, section: Section) -> List<Offer> {
   // An offer is left out just when taking it would make the joint bind, or bind more.
   claim if study.suits(section) {
@@ -18,7 +20,9 @@ pub fn offers(study: Study, section: Section) -> List<Offer> {
       .filter(offer => not binds_more(study.links, marks_after(offer, study), section))
   }
 
+  clearances = harms.clearances(study.links, section)
   candidates(study, section)
+    .filter(offer => not harms.would_bind(offer.step.link, offer.growth(), clearances))
 }
 
 // The marks as they are once the offer has been taken.
