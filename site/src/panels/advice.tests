@@ -1,5 +1,5 @@
 import test_tabs { BrowserTab, css, open_tab }
-import ../steps { extremes, pick_gap, press, resize_hub, want }
+import ../steps { extremes, fill_limits, pick_gap, press, resize_hub, want }
 
 with test_tabs
 
@@ -104,4 +104,28 @@ test "a reprint that leaves the fit alone is still offered" {
   pick_gap(tab, "Left cheek, outside", "Right cheek, inside")
   want(tab, "Largest", "48.00")
   expect offers(tab) == ["G 7.60"]
+}
+
+// The left cheek is 8 thick, and C becomes the 12 over its boss.
+fn measure_over_the_boss(tab: BrowserTab) {
+  press(tab, "Change C, Left boss")
+  tab.click("Remove")
+  press(tab, "Left cheek, outside")
+  press(tab, "Left cheek, boss")
+  fill_limits(tab, "12.00", "0.05", "0.05")
+  tab.click("Add")
+}
+
+test "no reprint is offered that would bury a boss" {
+  tab = open_tab("/")
+  measure_over_the_boss(tab)
+  want(tab, "Largest", "")
+  resize_hub(tab, "33.00")
+  expect offers(tab) == ["A 45.09", "B 27.91"]
+
+  // With G at 11.65 the boss could come out flush, and at 11.64 it always stands out.
+  resize_hub(tab, "31.56")
+  expect offers(tab) == ["A 43.65", "B 27.91", "D 0.35"]
+  resize_hub(tab, "31.55")
+  expect offers(tab) == ["G 11.64", "A 43.64", "B 27.91"]
 }
