@@ -148,7 +148,9 @@ pub fn Model.move(self) -> Int? {
 }
 
 // A new size for one dimension, and the harm that it would do.
-pub data Reprint { letter: Text, size: Int, binds: Bool }
+pub data Reprint { letter: Text, size: Int, binds: Bool, spoils: Bool }
+
+pub fn Reprint.is_harmless(self) -> Bool { not @binds and not @spoils }
 
 // Each one is tried out, by working the whole joint out again with its new size.
 pub fn Model.reprints(self) -> List<Reprint> {
@@ -168,6 +170,7 @@ pub fn Model.reprints(self) -> List<Reprint> {
       letter: term.letter,
       size,
       binds: drops.any(it => @can_collide(it.left, it.right) and it.tightest < 0),
+      spoils: drops.any(it => @faces[it.left].part == @faces[it.right].part and it.tightest <= 0),
     }
   })
 }

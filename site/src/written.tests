@@ -152,7 +152,7 @@ fn expect_chart(tab: BrowserTab, joint: Model) {
 }
 
 fn expect_offers(tab: BrowserTab, joint: Model) {
-  harmless = joint.reprints().filter(it => not it.binds)
+  harmless = joint.reprints().filter(it => it.is_harmless())
   shown = harmless[..min(harmless.size, 3)]
   expect tab.texts(css(".offer .letter")) == shown.map(it => it.letter)
   expect tab.texts(css(".offer b")) == shown.map(it => mm(it.size))

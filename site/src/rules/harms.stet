@@ -17,6 +17,20 @@ pub spec fn binds_more(before: [Link], after: [Link], section: Section) -> Bool 
   }
 }
 
+// Some two faces of one part have an answer, and at the tightest they've come closer, so that the
+// right one is no longer to the right.
+pub spec fn spoils_a_shape(before: [Link], after: [Link], section: Section) -> Bool {
+  any span: Span {
+    span.right < section.faces.size
+      and section.faces[span.left].part == section.faces[span.right].part
+      and section.can_be_gap(span)
+      and solve(before, span) is :solved(was)
+      and solve(after, span) is :solved(now)
+      and now.tightest <= 0
+      and now.tightest < was.tightest
+  }
+}
+
 // The answers between faces that can touch. A new size changes no chain, so each is searched for
 // once, however many sizes are tried.
 pub fn clearances(marked: [Link], section: Section) -> List<Stack> {

@@ -1,7 +1,7 @@
 // The new sizes that would put a gap right, each of which means printing one part again.
 import ./chain { Step }
 import ./fit
-import ./harms { binds_more }
+import ./harms { binds_more, spoils_a_shape }
 import ./links { Dimension, Link, Span }
 import ./resizing
 import ./roles
@@ -14,10 +14,13 @@ pub data Offer { step: Step, was: Int, resized: Dimension }
 fn Offer.growth(self) -> Int { @resized.limits.size - @was }
 
 pub fn offers(study: Study, section: Section) -> List<Offer> {
-  // An offer is left out just when taking it would make the joint bind, or bind more.
+  // An offer is left out just when taking it would make the joint bind, or bind more, or would
+  // spoil a part's shape.
   claim if study.suits(section) {
-    result == candidates(study, section)
-      .filter(offer => not binds_more(study.links, marks_after(offer, study), section))
+    result == candidates(study, section).filter(
+      offer => not binds_more(study.links, marks_after(offer, study), section)
+        and not spoils_a_shape(study.links, marks_after(offer, study), section)
+    )
   }
 
   clearances = harms.clearances(study.links, section)

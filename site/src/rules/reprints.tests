@@ -17,12 +17,14 @@ test "the offers are the reprints that do no harm, on any joint and for any gap"
     study = draw_study(section, edit rng)
     tried = model.of(sample, study).reprints()
     expect offers(study, section).map(it => (it.resized.letter(), Int(it.resized.limits.size)))
-      == tried.filter(it => not it.binds).map(it => (it.letter, it.size))
+      == tried.filter(it => it.is_harmless()).map(it => (it.letter, it.size))
     seen.extend(tried)
   }
 
-  // The draws reach both sides of the rule.
-  expect seen.count(it => it.binds) >= 10 and seen.count(it => not it.binds) >= 10
+  // The draws reach each harm by itself, and reprints that do neither.
+  for kind in [(true, false), (false, true), (false, false)] {
+    expect seen.count(it => (it.binds, it.spoils) == kind) >= 10
+  }
 }
 
 // Most faces get one chain between them, and some get none or two.
