@@ -13,11 +13,8 @@ Chromium.
 
 ## Questions for the owner
 
-The spec doesn't settle these. The first two could waste a print, so decide them before a release.
+The spec doesn't settle these.
 
-2. **Should a reprint keep its part's shape?** If the left cheek is 8 thick, and 12 over its boss, a hub
-   of 33 gets an offer to make the cheek 13.24 thick, which buries the boss. Offers that put a part's
-   faces out of order could be left out.
 3. **Should the page say when saved marks can't be read?** It shows the three examples without a word,
    and keeps the old text in the browser as "studies.unread". It could show a notice.
 4. **Should marks outlast a crash?** A browser that's killed loses its latest saves, up to a minute of
@@ -62,6 +59,10 @@ the marks. They're also saved in the browser, and Ctrl+Z undoes a change.
   just a distance, and its answer says nothing of whether the parts inside it fit.
 - A reprint is left out if, between any two faces that can touch, the tightest gap would be below zero
   and lower than it is now. Exactly zero is allowed, and so is an overlap that gets no worse.
+- It's also left out if, between any two faces of one part, the tightest distance from left to right
+  would be zero or less, and lower than it is now.
+- Those two checks cover just the pairs of faces that would get an answer if they were picked as the gap.
+  A pair whose chain is broken, competes with another or is only a touch stops no offer.
 - Picking another gap forgets the range that was wanted.
 - Each joint has its own Undo. It lasts until the page is left, or another tab changes that joint,
   which also closes an open form for it.

@@ -31,24 +31,40 @@ pub spec fn spoils_a_shape(before: [Link], after: [Link], section: Section) -> B
   }
 }
 
-// The answers between faces that can touch. A new size changes no chain, so each is searched for
+// `least` is the tightest that does no harm. Faces that can touch may meet, but a part needs
+// something between its own.
+pub table Harm  | least: Int {
+  bind          | 0
+  spoiled_shape | 1
+}
+
+// The answers in which a harm would show. A new size changes no chain, so each is searched for
 // once, however many sizes are tried.
-pub fn clearances(marked: [Link], section: Section) -> List<Stack> {
-  section.spans().filter(span => section.can_touch(span)).filter_map(span => match solve(marked, span) {
+pub type Check { harm: Harm, answers: List<Stack> }
+
+pub fn Check.new(harm: Harm, marked: [Link], section: Section) -> Check {
+  spans = section.spans().filter(span => match harm {
+    :bind => section.can_touch(span)
+    :spoiled_shape => section.owner_of(span) is not none and section.can_be_gap(span)
+  })
+
+  answers = spans.filter_map(span => match solve(marked, span) {
     :solved(stack) => stack
     else => none
   })
+
+  Check { harm, answers }
 }
 
-// Whether one of these would overlap, or overlap more, if the dimension grew by this much.
-pub fn would_bind(link: Link, growth: Int, clearances: [Stack]) -> Bool {
-  clearances.any(stack => {
+// Whether making this dimension larger by `growth` would cause the harm, or worsen it.
+pub fn Check.forbids(self, link: Link, growth: Int) -> Bool {
+  @answers.any(stack => {
     move = match role_of(link, :solved(stack)) {
       :opens => growth
       :closes => -growth
       else => 0
     }
 
-    move < 0 and stack.tightest + move < 0
+    move < 0 and stack.tightest + move < @harm.least
   })
 }

@@ -1,7 +1,7 @@
 // The new sizes that would put a gap right, each of which means printing one part again.
 import ./chain { Step }
 import ./fit
-import ./harms { binds_more, spoils_a_shape }
+import ./harms { Check, binds_more, spoils_a_shape }
 import ./links { Dimension, Link, Span }
 import ./resizing
 import ./roles
@@ -11,7 +11,9 @@ import ./study { Study }
 
 pub data Offer { step: Step, was: Int, resized: Dimension }
 
-fn Offer.growth(self) -> Int { @resized.limits.size - @was }
+fn Offer.is_forbidden_by(self, check: Check) -> Bool {
+  check.forbids(@step.link, @resized.limits.size - @was)
+}
 
 pub fn offers(study: Study, section: Section) -> List<Offer> {
   // An offer is left out just when taking it would make the joint bind, or bind more, or would
@@ -23,9 +25,10 @@ pub fn offers(study: Study, section: Section) -> List<Offer> {
     )
   }
 
-  clearances = harms.clearances(study.links, section)
+  fits = Check(:bind, study.links, section)
+  shapes = Check(:spoiled_shape, study.links, section)
   candidates(study, section)
-    .filter(offer => not harms.would_bind(offer.step.link, offer.growth(), clearances))
+    .filter(offer => not offer.is_forbidden_by(fits) and not offer.is_forbidden_by(shapes))
 }
 
 // The marks as they are once the offer has been taken.
