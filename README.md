@@ -63,6 +63,9 @@ the marks. They're also saved in the browser, and Ctrl+Z undoes a change.
   would be zero or less, and lower than it is now.
 - Those two checks cover just the pairs of faces that would get an answer if they were picked as the gap.
   A pair whose chain is broken, competes with another or is only a touch stops no offer.
+- The first three offers that remain are shown. The page gives each reason for which any reprint was left
+  out, even one that wouldn't have been among the first three. A size that's left out can still be typed.
+- Offers for a gap that's just a distance come with a reminder to check the joint's fit.
 - Picking another gap forgets the range that was wanted.
 - Each joint has its own Undo. It lasts until the page is left, or another tab changes that joint,
   which also closes an open form for it.

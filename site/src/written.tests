@@ -151,9 +151,23 @@ fn expect_chart(tab: BrowserTab, joint: Model) {
   expect tab.texts(css(".chart .major .letter")) == model.biggest(terms)
 }
 
+pub const some_offers = "Any one of these reprints would do it."
+pub const no_offers = "No one printed part in the chain can take all of that, so look at the others."
+pub const about_distance = "These only put this distance right. Check the joint's fit before you reprint."
+pub const about_binding = "Reprints that could make the joint bind, or bind more, are left out."
+pub const about_shape = "Reprints that could spoil a part's shape are left out."
+
 fn expect_offers(tab: BrowserTab, joint: Model) {
-  harmless = joint.reprints().filter(it => it.is_harmless())
+  reprints = joint.reprints()
+  harmless = reprints.filter(it => it.is_harmless())
   shown = harmless[..min(harmless.size, 3)]
   expect tab.texts(css(".offer .letter")) == shown.map(it => it.letter)
   expect tab.texts(css(".offer b")) == shown.map(it => mm(it.size))
+  if joint.move() is none { return }
+
+  var said: List<Text> = [if shown.is_empty() { no_offers } else { some_offers }]
+  if not shown.is_empty() and not joint.can_collide(joint.gap.0, joint.gap.1) { said.push(about_distance) }
+  if reprints.any(it => it.binds) { said.push(about_binding) }
+  if reprints.any(it => it.spoils) { said.push(about_shape) }
+  expect tab.texts(css(".advice p")) == said
 }

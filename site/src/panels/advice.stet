@@ -1,25 +1,27 @@
 // Says what would put a gap right, and offers to do it.
 import ../bench
-import ../rules/fit { Wanted }
+import ../rules/fit
 import ../rules/length { show }
-import ../rules/reprints
+import ../rules/reprints { Reprints }
 import ../rules/roles { role_in_chain }
 import ../rules/shares
 import ../rules/stack { Stack }
+import ../rules/study { Gap }
 import ./letter { Letter }
 
 const most_offers = 3
 
-pub view Advice(stack: Stack, wanted: Wanted) {
-  match fit.remedy(stack.tightest, stack.loosest, wanted) {
+pub view Advice(stack: Stack, gap: Gap) {
+  match fit.remedy(stack.tightest, stack.loosest, gap.wanted) {
     :nothing => {}
-    :move_gap(by) => <Resizing by={by}/>
+    :move_gap(by) => <Resizing gap={gap} by={by}/>
     :cut_errors(by) => <Tightening stack={stack} by={by}/>
   }
 }
 
-view Resizing(by: Int) {
-  offers = reprints.offers(bench.study, bench.section)
+view Resizing(gap: Gap, by: Int) {
+  Reprints { offers, others_could_bind, others_could_spoil } =
+    reprints.find(bench.study, bench.section)
 
   <section class="advice">
     <h3>
@@ -29,6 +31,9 @@ view Resizing(by: Int) {
       <p>"No one printed part in the chain can take all of that, so look at the others."</p>
     } else {
       <p>"Any one of these reprints would do it."</p>
+      if not bench.section.can_touch(gap.span) {
+        <p>"These only put this distance right. Check the joint's fit before you reprint."</p>
+      }
     }
     for offer in offers[..min(offers.size, most_offers)] key offer.step.at {
       <button
@@ -40,6 +45,12 @@ view Resizing(by: Int) {
         <span class="name">{offer.resized.name}</span>
         <span>"{show(offer.was)} → " <b>{show(offer.resized.limits.size)}</b></span>
       </button>
+    }
+    if others_could_bind {
+      <p>"Reprints that could make the joint bind, or bind more, are left out."</p>
+    }
+    if others_could_spoil {
+      <p>"Reprints that could spoil a part's shape are left out."</p>
     }
   </section>
 }

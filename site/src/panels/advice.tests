@@ -1,14 +1,17 @@
 import test_tabs { BrowserTab, css, open_tab }
 import ../steps { extremes, fill_limits, pick_gap, press, resize_hub, want }
+import ../written { about_binding, about_distance, about_shape, no_offers, some_offers }
 
 with test_tabs
 
 fn verdict(tab: BrowserTab) -> List<Text> { tab.texts(css(".answer .verdict > *")) }
+fn sentences(tab: BrowserTab) -> List<Text> { tab.texts(css(".advice p")) }
 
 test "each reprint that's offered makes the elbow fit" {
   tab = open_tab("/")
   expect tab.texts(css(".advice h3")) == ["Open the gap by 0.29 mm"]
   expect tab.texts(css(".offer b")) == ["40.29", "28.21", "3.71"]
+  expect sentences(tab) == [some_offers]
   press(tab, each("Make A 40.29 mm", "Make B 28.21 mm", "Make C 3.71 mm"))
   expect extremes(tab) == ["0.10 mm", "0.59 mm", "0.88 mm"]
   expect verdict(tab)[0] == "It fits" and tab.count(css(".advice")) == 0
@@ -72,13 +75,14 @@ test "no reprint is offered that would make a good elbow bind" {
   pick_bosses(tab)
   want(tab, "Largest", "31.70")
   expect tab.texts(css(".advice h3")) == ["Close the gap by 0.50 mm"]
-  expect offers(tab) == []
+  expect offers(tab) == [] and sentences(tab) == [no_offers, about_binding]
 
   // The elbow has 0.10 to spare, and may use up just that much.
   want(tab, "Largest", "32.099")
-  expect offers(tab) == []
+  expect offers(tab) == [] and sentences(tab) == [no_offers, about_binding]
   want(tab, "Largest", "32.10")
   expect offers(tab) == ["A 39.90", "C 4.10", "D 4.10"]
+  expect sentences(tab) == [some_offers, about_distance]
 }
 
 test "a reprint may leave an overlap that's no worse, or one that the marks can't show" {
@@ -88,14 +92,16 @@ test "a reprint may leave an overlap that's no worse, or one that the marks can'
   // These cut the overlap from 0.19 to 0.09, and the next would make it 0.20.
   want(tab, "Smallest", "31.80")
   expect offers(tab) == ["A 40.10", "C 3.90", "D 3.90"]
+  expect sentences(tab) == [some_offers, about_distance]
   want(tab, "Smallest", "0")
   want(tab, "Largest", "32.19")
-  expect offers(tab) == []
+  expect offers(tab) == [] and sentences(tab) == [no_offers, about_binding]
 
   // Without the hub, the fit can't be worked out.
   press(tab, "Change B, Forearm hub")
   tab.click("Remove")
   expect offers(tab) == ["A 39.99", "C 4.01", "D 4.01"]
+  expect sentences(tab) == [some_offers, about_distance]
 }
 
 test "a reprint that leaves the fit alone is still offered" {
@@ -104,6 +110,7 @@ test "a reprint that leaves the fit alone is still offered" {
   pick_gap(tab, "Left cheek, outside", "Right cheek, inside")
   want(tab, "Largest", "48.00")
   expect offers(tab) == ["G 7.60"]
+  expect sentences(tab) == [some_offers, about_distance, about_binding]
 }
 
 // The left cheek is 8 thick, and C becomes the 12 over its boss.
@@ -122,10 +129,31 @@ test "no reprint is offered that would bury a boss" {
   want(tab, "Largest", "")
   resize_hub(tab, "33.00")
   expect offers(tab) == ["A 45.09", "B 27.91"]
+  expect sentences(tab) == [some_offers, about_shape]
 
   // With G at 11.65 the boss could come out flush, and at 11.64 it always stands out.
   resize_hub(tab, "31.56")
   expect offers(tab) == ["A 43.65", "B 27.91", "D 0.35"]
+  expect sentences(tab) == [some_offers, about_shape]
   resize_hub(tab, "31.55")
   expect offers(tab) == ["G 11.64", "A 43.64", "B 27.91"]
+  expect sentences(tab) == [some_offers]
+}
+
+test "both reasons can be given at once, and a size that's left out can still be typed" {
+  tab = open_tab("/")
+  press(tab, "Right cheek, boss")
+  press(tab, "Right cheek, outside")
+  tab.click("Add")
+  pick_gap(tab, "Left cheek, inside", "Right cheek, outside")
+
+  // A at 32 would bind, H at 4 would leave the right cheek no thickness, and D at 12 would do both.
+  want(tab, "Largest", "40.35")
+  expect tab.texts(css(".advice h3")) == ["Close the gap by 8.00 mm"]
+  expect offers(tab) == [] and sentences(tab) == [no_offers, about_binding, about_shape]
+  press(tab, "Change A")
+  fill_limits(tab, "32", "0.1", "0.2")
+  tab.click("Save")
+  expect extremes(tab) == ["39.55 mm", "40.00 mm", "40.35 mm"]
+  expect verdict(tab)[0] == "It stays in range"
 }

@@ -33,5 +33,5 @@ view Solved(stack: Stack, gap: Gap) {
       <Chart stack={stack} wanted={gap.wanted}/>
     </section>
   }
-  <Advice stack={stack} wanted={gap.wanted}/>
+  <Advice stack={stack} gap={gap}/>
 }

@@ -15,20 +15,42 @@ fn Offer.is_forbidden_by(self, check: Check) -> Bool {
   check.forbids(@step.link, @resized.limits.size - @was)
 }
 
-pub fn offers(study: Study, section: Section) -> List<Offer> {
-  // An offer is left out just when taking it would make the joint bind, or bind more, or would
+// The reprints that do no harm, and why any others were left out.
+pub data Reprints { offers: List<Offer>, others_could_bind: Bool, others_could_spoil: Bool }
+
+pub fn find(study: Study, section: Section) -> Reprints {
+  // A reprint is left out just when taking it would make the joint bind, or bind more, or would
   // spoil a part's shape.
   claim if study.suits(section) {
-    result == candidates(study, section).filter(
+    result.offers == candidates(study, section).filter(
       offer => not binds_more(study.links, marks_after(offer, study), section)
         and not spoils_a_shape(study.links, marks_after(offer, study), section)
     )
   }
 
+  // Each reason is given just when some reprint was left out for it.
+  claim if study.suits(section) {
+    result.others_could_bind == any offer in candidates(study, section) {
+      binds_more(study.links, marks_after(offer, study), section)
+    }
+  }
+
+  claim if study.suits(section) {
+    result.others_could_spoil == any offer in candidates(study, section) {
+      spoils_a_shape(study.links, marks_after(offer, study), section)
+    }
+  }
+
+  all = candidates(study, section)
   fits = Check(:bind, study.links, section)
   shapes = Check(:spoiled_shape, study.links, section)
-  candidates(study, section)
-    .filter(offer => not offer.is_forbidden_by(fits) and not offer.is_forbidden_by(shapes))
+  Reprints {
+    offers: all.filter(
+      offer => not offer.is_forbidden_by(fits) and not offer.is_forbidden_by(shapes)
+    ),
+    others_could_bind: all.any(offer => offer.is_forbidden_by(fits)),
+    others_could_spoil: all.any(offer => offer.is_forbidden_by(shapes)),
+  }
 }
 
 // The marks as they are once the offer has been taken.

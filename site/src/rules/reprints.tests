@@ -16,8 +16,11 @@ test "the offers are the reprints that do no harm, on any joint and for any gap"
   for _ in 0..300 {
     study = draw_study(section, edit rng)
     tried = model.of(sample, study).reprints()
-    expect offers(study, section).map(it => (it.resized.letter(), Int(it.resized.limits.size)))
+    found = find(study, section)
+    expect found.offers.map(it => (it.resized.letter(), Int(it.resized.limits.size)))
       == tried.filter(it => it.is_harmless()).map(it => (it.letter, it.size))
+    expect found.others_could_bind == tried.any(it => it.binds)
+    expect found.others_could_spoil == tried.any(it => it.spoils)
     seen.extend(tried)
   }
 
