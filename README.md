@@ -15,10 +15,6 @@ Chromium.
 
 The spec doesn't settle these.
 
-3. **Should the page say when saved marks can't be read?** It shows the three examples without a word,
-   and keeps the old text in the browser as "studies.unread". It could show a notice.
-4. **Should marks outlast a crash?** A browser that's killed loses its latest saves, up to a minute of
-   them. Stet's `:unsent` storage would keep them, but marks that are saved now would have to be moved.
 5. **Should Clear all marks keep the notes?** It clears them too, and Undo ends when the page is left.
 6. **Should "28,125" be read as 28.125?** It's refused, without saying that the comma is why. Someone
    whose keypad has no point has to type "28,1250".
@@ -69,6 +65,10 @@ the marks. They're also saved in the browser, and Ctrl+Z undoes a change.
 - Picking another gap forgets the range that was wanted.
 - Each joint has its own Undo. It lasts until the page is left, or another tab changes that joint,
   which also closes an open form for it.
+- If the saved marks can't be read when the page opens, the joints go back to their examples. A notice
+  says so until it's dismissed or the page is left, and isn't printed. The old text is kept in the
+  browser, and the next save moves it to "studies.unread". A tab that's already open keeps its marks.
+- A crash of the browser can lose the latest changes, up to a minute of them.
 
 It only looks along one axis, so it knows nothing of tilt, warping or a pin that's tight in its hole.
 

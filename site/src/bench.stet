@@ -3,6 +3,7 @@
 import json { Json }
 import storage
 import extra/undo { History }
+import widgets/toasts
 import ./rules/study { Study }
 import ./samples/samples { Sample }
 import ./tools
@@ -42,6 +43,19 @@ fn read_saved(text: Str) -> Saved? {
   } else {
     none
   }
+}
+
+// Only the start of a visit counts. If the text goes bad later, this tab keeps its marks.
+var began_unreadable = @store.is_unreadable
+
+task tell_of_unreadable_marks {
+  run while @began_unreadable
+
+  toasts.show(
+    "Your saved marks couldn't be read, so the joints have gone back to their examples.",
+    kind: :warning,
+    duration: 0s,
+  )
 }
 
 // Undo or an open form would overwrite what another tab has saved, but only on the same joint.
