@@ -15,7 +15,6 @@ Chromium.
 
 The spec doesn't settle these.
 
-5. **Should Clear all marks keep the notes?** It clears them too, and Undo ends when the page is left.
 6. **Should "28,125" be read as 28.125?** It's refused, without saying that the comma is why. Someone
    whose keypad has no point has to type "28,1250".
 
@@ -63,6 +62,8 @@ the marks. They're also saved in the browser, and Ctrl+Z undoes a change.
   out, even one that wouldn't have been among the first three. A size that's left out can still be typed.
 - Offers for a gap that's just a distance come with a reminder to check the joint's fit.
 - Picking another gap forgets the range that was wanted.
+- Clear all marks removes the marks and the gap, and keeps the notes. Restore the example clears the
+  notes too. Each is one step for Undo.
 - Each joint has its own Undo. It lasts until the page is left, or another tab changes that joint,
   which also closes an open form for it.
 - If the saved marks can't be read when the page opens, the joints go back to their examples. A notice

@@ -43,6 +43,24 @@ test "starting over can be undone" {
   expect gap_label(tab) == "Gap 0.31 to 1.09"
 }
 
+test "clearing the marks keeps the notes, and restoring the example doesn't" {
+  notes = "Notes for whoever makes the parts"
+  tab = open_tab("/")
+  tab.type(notes, "PETG, 0.2 layers")
+  tab.click("Start over")
+  tab.click("Clear all marks")
+  expect tab.count(css(".board .label, .board .touch")) == 0
+  expect tab.is_visible("Which gap matters?") and tab.value(notes) == "PETG, 0.2 layers"
+  press(tab, "Undo")
+  expect gap_label(tab) == as_it_comes and tab.value(notes) == "PETG, 0.2 layers"
+  press(tab, "Redo")
+  tab.reload()
+  expect tab.is_visible("Which gap matters?") and tab.value(notes) == "PETG, 0.2 layers"
+  tab.click("Start over")
+  tab.click("Restore the example")
+  expect gap_label(tab) == as_it_comes and tab.value(notes) == ""
+}
+
 test "one tab can't undo or save over what another has done" {
   first = open_tab("/")
   second = open_tab("/")
