@@ -11,13 +11,6 @@ Chromium.
     stet prove          # proves the claims
     stet release        # writes the site to site/dist
 
-## Questions for the owner
-
-The spec doesn't settle these.
-
-6. **Should "28,125" be read as 28.125?** It's refused, without saying that the comma is why. Someone
-   whose keypad has no point has to type "28,1250".
-
 ## Using it
 
 There are three joints from a robot arm, each with an example to start from. The elbow can bind, the
@@ -40,7 +33,8 @@ the marks. They're also saved in the browser, and Ctrl+Z undoes a change.
   Its one arrowhead points that way, however short it is.
 - The extremes are exact sums of the entered limits. They're worst cases, and not estimates of what's
   likely. Lengths are whole microns, up to 10 m, and one that would need rounding is refused.
-- A length may have one point or comma. "1,200" is refused, since the comma could mark thousands.
+- A length may have one point or comma. "1,200" is refused, since the comma could mark thousands. The
+  page says so if that field would be a length with a point in the comma's place.
 - A broken chain, or two that compete, is shown on the drawing, and gets no answer on screen or on
   paper. Two chains compete even if they'd give the same numbers. If there are more, two show at a time.
 - A gap whose only chain has no dimension in it, because its faces are marked as touching, gets a

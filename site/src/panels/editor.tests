@@ -1,5 +1,5 @@
 import test_tabs { BrowserTab, css, open_tab, role }
-import ../steps { extremes, fill_limits, gap_label, press }
+import ../steps { extremes, fill_limits, gap_label, press, resize_hub, want }
 
 with test_tabs
 
@@ -81,4 +81,33 @@ test "Enter on the second face opens the form, and adds nothing yet" {
   tab.press_in(role(:button, "Spacer, right face"), "enter")
   expect gap_label(tab) == "Gap: chain broken"
   expect tab.is_focused(css("#dimension-size"))
+}
+
+const about_comma =
+  "That comma could mark thousands. For decimals, use a point or add a 0 at the end."
+
+test "a doubtful comma is explained in each of a dimension's fields" {
+  (field, typed) = each(("size", "28,125"), ("over", "+1,250"), ("under", "−1,250 mm"))
+  tab = open_tab("/")
+  press(tab, "Change B, Forearm hub")
+  tab.type(css("#dimension-{field}"), typed)
+  tab.click("Save")
+  expect tab.texts(css("dialog [role=alert]")) == [about_comma]
+  expect tab.is_focused(css("#dimension-{field}")) and gap_label(tab) == "Gap −0.19 to 0.59"
+}
+
+test "a doubtful comma is explained at each end of the wanted range" {
+  tab = open_tab("/")
+  want(tab, each("Smallest", "Largest"), "1,200")
+  expect tab.texts(css(".answer [role=alert]"))
+    == ["{about_comma} The answer still uses 0.10 to 1.00 mm."]
+}
+
+test "a comma with a fourth digit is read, and another mistake keeps its message" {
+  tab = open_tab("/")
+  resize_hub(tab, "28,1250")
+  expect extremes(tab) == ["0.185 mm", "0.675 mm", "0.965 mm"]
+  resize_hub(tab, "28,12x")
+  expect tab.texts(css("dialog [role=alert]"))
+    == ["Give millimetres from 0 to 10000, such as 0.25, with up to three decimals."]
 }

@@ -84,10 +84,16 @@ fn unsigned(typed: Str, signs: [Str]) -> Text {
   typed
 }
 
-const how_to_write = "Give millimetres from 0 to 10000, such as 0.25, with up to three decimals."
+fn why_refused(typed: Str) -> Text {
+  if length.has_only_doubtful_comma(typed) {
+    "That comma could mark thousands. For decimals, use a point or add a 0 at the end."
+  } else {
+    "Give millimetres from 0 to 10000, such as 0.25, with up to three decimals."
+  }
+}
 
 fn read_field(field: Field, typed: Str) -> Length {
-  length.read(typed) else fail Mistake { field, message: how_to_write }
+  length.read(typed) else fail Mistake { field, message: why_refused(typed) }
 }
 
 pub data BadRange { message: Text }
@@ -119,5 +125,5 @@ pub fn read_wanted(typed_least: Str, typed_most: Str) -> Wanted {
 
 fn read_bound(typed: Str) -> Length? {
   if typed.is_blank() { return none }
-  some(length.read(typed) else fail BadRange { message: how_to_write })
+  some(length.read(typed) else fail BadRange { message: why_refused(typed) })
 }

@@ -13,8 +13,27 @@ pub type Length = Int where 0 <= it <= longest
 pub fn read(typed: Str) -> Length? {
   claim result == length_in(typed)
 
+  read_number(number_in(typed))
+}
+
+// Whether it's refused only because its comma could mark thousands.
+pub fn has_only_doubtful_comma(typed: Str) -> Bool {
+  claim result
+    == (length_in(typed) is none
+      and without_unit(typed).cut(',') is (whole, some(fraction))
+      and exact_microns(whole, fraction) is some(microns)
+      and microns <= 10_000_000)
+
+  (whole, some(fraction)) = number_in(typed).cut(',') else return false
+  read(typed) is none
+    and whole.all(c => c.is_digit())
+    and fraction.all(c => c.is_digit())
+    and from_digits(whole, fraction) is not none
+}
+
+fn number_in(typed: Str) -> [u8] {
   trimmed = typed.trim()
-  read_number((trimmed.strip_suffix("mm") else trimmed).trim())
+  (trimmed.strip_suffix("mm") else trimmed).trim()
 }
 
 fn read_number(number: [u8]) -> Length? {

@@ -32,3 +32,21 @@ test "a third decimal shows only when it matters" {
 test "what's shown reads back as the same length" (microns: Length) {
   expect read(show(microns)) == microns
 }
+
+test "a comma is blamed only when nothing else is wrong" {
+  for typed in ["28,125", " 1,200 mm ", ",125", "00,125", "10000,000"] {
+    expect has_only_doubtful_comma(typed)
+  }
+
+  for typed in ["28,12x", "x8,125", "10000,001", "1,200,000", "1,200.5", "1,2345", "-1,200", ","] {
+    expect read(typed) is none and not has_only_doubtful_comma(typed)
+  }
+
+  expect not has_only_doubtful_comma(each("0,125", "28,12", "28,1250", "28.125"))
+}
+
+test "a point, or a 0 at the end, mends a doubtful comma" (microns: Length) {
+  (whole, fraction) = (microns / 1_000, (microns % 1_000).zero_pad(3))
+  expect has_only_doubtful_comma("{whole},{fraction}") == (whole > 0)
+  expect read("{whole}.{fraction}") == microns and read("{whole},{fraction}0") == microns
+}
