@@ -152,8 +152,13 @@ fn expect_chart(tab: BrowserTab, joint: Model) {
 }
 
 pub const some_offers = "Any one of these reprints would do it."
-pub const no_offers = "No one printed part in the chain can take all of that, so look at the others."
-pub const about_distance = "These only put this distance right. Check the joint's fit before you reprint."
+
+pub const no_offers =
+  "No one printed part in the chain can take all of that, so look at the others."
+
+pub const about_distance =
+  "These only put this distance right. Check the joint's fit before you reprint."
+
 pub const about_binding = "Reprints that could make the joint bind, or bind more, are left out."
 pub const about_shape = "Reprints that could spoil a part's shape are left out."
 
@@ -166,7 +171,10 @@ fn expect_offers(tab: BrowserTab, joint: Model) {
   if joint.move() is none { return }
 
   var said: List<Text> = [if shown.is_empty() { no_offers } else { some_offers }]
-  if not shown.is_empty() and not joint.can_collide(joint.gap.0, joint.gap.1) { said.push(about_distance) }
+  if not shown.is_empty() and not joint.can_collide(joint.gap.0, joint.gap.1) {
+    said.push(about_distance)
+  }
+
   if reprints.any(it => it.binds) { said.push(about_binding) }
   if reprints.any(it => it.spoils) { said.push(about_shape) }
   expect tab.texts(css(".advice p")) == said

@@ -1,5 +1,6 @@
 // What a new size can do to the rest of a joint, away from the gap that was picked.
 import ./links { Link, Span }
+import ./resizing { has_grown, the_gap_moves_as_the_role_says }
 import ./roles { role_of }
 import ./section { Section }
 import ./stack { Stack, solve }
@@ -38,16 +39,36 @@ pub table Harm  | least: Int {
   spoiled_shape | 1
 }
 
+fn Harm.can_show_in(self, span: Span, section: Section) -> Bool {
+  match self {
+    :bind => section.can_touch(span)
+    :spoiled_shape => section.owner_of(span) is not none and section.can_be_gap(span)
+  }
+}
+
 // The answers in which a harm would show. A new size changes no chain, so each is searched for
 // once, however many sizes are tried.
 pub type Check { harm: Harm, answers: List<Stack> }
 
 pub fn Check.new(harm: Harm, marked: [Link], section: Section) -> Check {
-  spans = section.spans().filter(span => match harm {
-    :bind => section.can_touch(span)
-    :spoiled_shape => section.owner_of(span) is not none and section.can_be_gap(span)
-  })
+  claim result.harm == harm
+  claim every stack in result.answers {
+    any span: Span {
+      span.right < section.faces.size
+        and harm.can_show_in(span, section)
+        and solve(marked, span) == :solved(stack)
+    }
+  }
 
+  claim every span: Span {
+    if span.right < section.faces.size
+        and harm.can_show_in(span, section)
+        and solve(marked, span) is :solved(stack) {
+      result.answers.has(stack)
+    }
+  }
+
+  spans = section.spans().filter(span => harm.can_show_in(span, section))
   answers = spans.filter_map(span => match solve(marked, span) {
     :solved(stack) => stack
     else => none
@@ -67,4 +88,36 @@ pub fn Check.forbids(self, link: Link, growth: Int) -> Bool {
 
     move < 0 and stack.tightest + move < @harm.least
   })
+}
+
+// A check finds just what would be found by making the change and solving every pair again.
+pub proof fn forbids_just_what_harms(
+  harm: Harm,
+  before: [Link],
+  after: [Link],
+  at: Size,
+  growth: Int,
+  section: Section,
+) {
+  require has_grown(before, after, at, growth)
+  claim if Check(harm, before, section) returns check
+      and check.forbids(before[at], growth) returns is_forbidden {
+    is_forbidden == match harm {
+      :bind => binds_more(before, after, section)
+      :spoiled_shape => spoils_a_shape(before, after, section)
+    }
+  }
+
+  prove every span: Span {
+    if solve(before, span) is :solved(was) {
+      solve(after, span) is :solved(now)
+        and now.tightest - was.tightest == match role_of(before[at], :solved(was)) {
+          :opens => growth
+          :closes => -growth
+          else => 0
+        }
+    }
+  } by {
+    the_gap_moves_as_the_role_says(before, after, span, at, growth, :tightest)
+  }
 }

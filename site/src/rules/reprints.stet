@@ -7,61 +7,41 @@ import ./resizing
 import ./roles
 import ./section { Section }
 import ./shares
+import ./stack { solve }
 import ./study { Study }
 
 pub data Offer { step: Step, was: Int, resized: Dimension }
 
-fn Offer.is_forbidden_by(self, check: Check) -> Bool {
-  check.forbids(@step.link, @resized.limits.size - @was)
-}
+fn Offer.growth(self) -> Int { @resized.limits.size - @was }
+fn Offer.is_forbidden_by(self, check: Check) -> Bool { check.forbids(@step.link, @growth()) }
 
 // The reprints that do no harm, and why any others were left out.
 pub data Reprints { offers: List<Offer>, others_could_bind: Bool, others_could_spoil: Bool }
 
 pub fn find(study: Study, section: Section) -> Reprints {
-  // A reprint is left out just when taking it would make the joint bind, or bind more, or would
-  // spoil a part's shape.
-  claim if study.suits(section) {
-    result.offers == candidates(study, section).filter(
-      offer => not binds_more(study.links, marks_after(offer, study), section)
-        and not spoils_a_shape(study.links, marks_after(offer, study), section)
-    )
-  }
-
-  // Each reason is given just when some reprint was left out for it.
-  claim if study.suits(section) {
-    result.others_could_bind == any offer in candidates(study, section) {
-      binds_more(study.links, marks_after(offer, study), section)
-    }
-  }
-
-  claim if study.suits(section) {
-    result.others_could_spoil == any offer in candidates(study, section) {
-      spoils_a_shape(study.links, marks_after(offer, study), section)
-    }
-  }
+  // Those that remain are in their order, and have their sizes.
+  claim result.offers == candidates(study, section).filter(it => result.offers.has(it))
 
   all = candidates(study, section)
   fits = Check(:bind, study.links, section)
   shapes = Check(:spoiled_shape, study.links, section)
   Reprints {
-    offers: all.filter(
-      offer => not offer.is_forbidden_by(fits) and not offer.is_forbidden_by(shapes)
-    ),
-    others_could_bind: all.any(offer => offer.is_forbidden_by(fits)),
-    others_could_spoil: all.any(offer => offer.is_forbidden_by(shapes)),
+    offers: all.filter(it => not it.is_forbidden_by(fits) and not it.is_forbidden_by(shapes)),
+    others_could_bind: all.any(it => it.is_forbidden_by(fits)),
+    others_could_spoil: all.any(it => it.is_forbidden_by(shapes)),
   }
-}
-
-// The marks as they are once the offer has been taken.
-spec fn marks_after(offer: Offer, study: Study) -> List<Link> {
-  var changed = copy study
-  changed.change_dimension(offer.resized)
-  changed.links
 }
 
 // Every reprint that would put the picked gap right, with the widest limits first.
 fn candidates(study: Study, section: Section) -> List<Offer> {
+  claim every offer: Offer {
+    result.has(offer)
+      == (study.gap is some(gap)
+        and study.outcome() is some(:solved(stack))
+        and fit.remedy(stack.tightest, stack.loosest, gap.wanted) is :move_gap(by)
+        and any step in stack.steps { offer_for(step, by, section) == offer })
+  }
+
   gap = study.gap else return []
   some(:solved(stack)) = study.outcome() else return []
   :move_gap(by) = fit.remedy(stack.tightest, stack.loosest, gap.wanted) else return []
@@ -122,4 +102,108 @@ pub fn any_offer_makes_it_fit(study: Study, section: Section, position: Size) ->
     study.links, changed.links, gap.span, step.at, growth, :loosest,
   )
   outcome is some(:solved(after)) and fit.judge(after.tightest, after.loosest, gap.wanted) == :fits
+}
+
+// A reprint is left out just when taking it would do harm, and then the reason is given.
+pub proof fn left_out_just_for_harm(offer: Offer, study: Study, section: Section) {
+  require study.suits(section) and candidates(study, section).has(offer)
+  claim if find(study, section) returns found {
+    found.offers.has(offer)
+      == (not binds(offer, study, section) and not spoils(offer, study, section))
+  }
+
+  claim if find(study, section) returns found and binds(offer, study, section) {
+    found.others_could_bind
+  }
+
+  claim if find(study, section) returns found and spoils(offer, study, section) {
+    found.others_could_spoil
+  }
+
+  the_checks_are_right(offer, study, section)
+}
+
+pub proof fn no_reason_is_given_falsely(study: Study, section: Section) {
+  require study.suits(section)
+  claim if find(study, section) returns found and found.others_could_bind {
+    any offer in candidates(study, section) { binds(offer, study, section) }
+  }
+
+  claim if find(study, section) returns found and found.others_could_spoil {
+    any offer in candidates(study, section) { spoils(offer, study, section) }
+  }
+
+  if find(study, section) returns _ {
+    all = candidates(study, section)
+    fits = Check(:bind, study.links, section)
+    shapes = Check(:spoiled_shape, study.links, section)
+    if all.first_where(it => it.is_forbidden_by(fits)) is some(offer) {
+      the_checks_are_right(offer, study, section)
+    }
+
+    if all.first_where(it => it.is_forbidden_by(shapes)) is some(offer) {
+      the_checks_are_right(offer, study, section)
+    }
+  }
+}
+
+// Nobody prints an offered part and finds that faces which were clear of each other now bind.
+pub proof fn a_good_fit_stays_good(offer: Offer, span: Span, study: Study, section: Section) {
+  require study.suits(section) and find(study, section).offers.has(offer)
+  require span.right < section.faces.size and section.can_touch(span)
+  claim if solve(study.links, span) returns :solved(was)
+      and was.tightest >= 0
+      and solve(marks_after(offer, study), span) returns outcome {
+    outcome is :solved(now) and now.tightest >= 0
+  }
+
+  only_its_size_changes(offer, study, section)
+  left_out_just_for_harm(offer, study, section)
+  resizing.the_gap_moves_as_the_role_says(
+    study.links,
+    marks_after(offer, study),
+    span,
+    offer.step.at,
+    offer.growth(),
+    :tightest,
+  )
+}
+
+spec fn binds(offer: Offer, study: Study, section: Section) -> Bool {
+  binds_more(study.links, marks_after(offer, study), section)
+}
+
+spec fn spoils(offer: Offer, study: Study, section: Section) -> Bool {
+  spoils_a_shape(study.links, marks_after(offer, study), section)
+}
+
+// The marks as they are once the offer has been taken.
+spec fn marks_after(offer: Offer, study: Study) -> List<Link> {
+  var changed = copy study
+  changed.change_dimension(offer.resized)
+  changed.links
+}
+
+proof fn the_checks_are_right(offer: Offer, study: Study, section: Section) {
+  require study.suits(section) and candidates(study, section).has(offer)
+  claim if Check(:bind, study.links, section) returns fits {
+    offer.is_forbidden_by(fits) == binds(offer, study, section)
+  }
+
+  claim if Check(:spoiled_shape, study.links, section) returns shapes {
+    offer.is_forbidden_by(shapes) == spoils(offer, study, section)
+  }
+
+  only_its_size_changes(offer, study, section)
+  (after, at) = (marks_after(offer, study), offer.step.at)
+  harms.forbids_just_what_harms(:bind, study.links, after, at, offer.growth(), section)
+  harms.forbids_just_what_harms(:spoiled_shape, study.links, after, at, offer.growth(), section)
+}
+
+proof fn only_its_size_changes(offer: Offer, study: Study, section: Section) {
+  require study.suits(section) and candidates(study, section).has(offer)
+  claim study.links.get(offer.step.at) == offer.step.link
+  claim resizing.has_grown(study.links, marks_after(offer, study), offer.step.at, offer.growth())
+
+  prove study.links[offer.step.at] == offer.step.link
 }

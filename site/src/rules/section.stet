@@ -154,9 +154,23 @@ pub fn Section.can_dimension(self, span: Span) -> Bool { @width_of(span) > 0 }
 pub fn Section.can_be_gap(self, span: Span) -> Bool { @can_dimension(span) or @can_touch(span) }
 
 pub fn Section.spans(self) -> List<Span> {
+  claim every span: Span { result.has(span) == (span.right < @faces.size) }
+
   var spans = List<Span>()
   for left in 0..@faces.size {
-    for right in left + 1..@faces.size { spans.push(Span { left, right }) }
+    invariant every span: Span {
+      spans.has(span) == (span.left < left and span.right < @faces.size)
+    }
+
+    for right in left + 1..@faces.size {
+      invariant every span: Span {
+        spans.has(span)
+          == ((span.left < left and span.right < @faces.size)
+            or (span.left == left and span.right < right))
+      }
+
+      spans.push(Span { left, right })
+    }
   }
 
   spans
