@@ -158,10 +158,6 @@ pub fn Section.spans(self) -> List<Span> {
 
   var spans = List<Span>()
   for left in 0..@faces.size {
-    invariant every span: Span {
-      spans.has(span) == (span.left < left and span.right < @faces.size)
-    }
-
     for right in left + 1..@faces.size {
       invariant every span: Span {
         spans.has(span)
