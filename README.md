@@ -62,7 +62,7 @@ the marks. They're also saved in the browser, and Ctrl+Z undoes a change.
   which also closes an open form for it.
 - If the saved marks can't be read when the page opens, the joints go back to their examples. A notice
   says so until it's dismissed or the page is left, and isn't printed. The old text is kept in the
-  browser, and the next save moves it to "studies.unread". A tab that's already open keeps its marks.
+  browser, and the next save copies it to "studies.unread". A tab that's already open keeps its marks.
 - A crash of the browser can lose the latest changes, up to a minute of them.
 
 It only looks along one axis, so it knows nothing of tilt, warping or a pin that's tight in its hole.
@@ -74,10 +74,11 @@ The search and its totals are proved to finish without a panic. The other claims
 return. They all stop at the values that the views are given, and say nothing of what's drawn.
 
 - **Typing.** A length is read as exactly the millimetres that its digits say. It's refused just when
-  it isn't a plain number, would need rounding, has a doubtful comma or is over 10 m. A figure is
-  written with its sign and its exact value, and a length reads back the same (length.stet). Each
-  limit, and each end of the wanted range, is what was typed for it. They're refused only for a bad
-  length, a part that could come out as nothing, or a backward range (entry.stet).
+  it isn't a plain number, would need rounding, has a doubtful comma or is over 10 m. The comma is
+  found at fault just when the rest is a good length. A figure is written with its sign and its exact
+  value, and a length reads back the same (length.stet). Each limit, and each end of the wanted range,
+  is what was typed for it. They're refused only for a bad length, a part that could come out as
+  nothing, or a backward range (entry.stet). Which message a field then shows is only tested.
 - **Marking.** Adding, changing or removing a dimension, toggling a touch, picking a gap and giving a
   range each change just that, and leave all else alone. A new dimension gets the first free number,
   which gives its letter. A change on faces that allow it leaves marks that will load again. The
@@ -101,9 +102,12 @@ return. They all stop at the values that the views are given, and say nothing of
 - **Verdicts.** Each of the five is given just when the extremes call for it. Whether it's worded as a
   fit or as a distance is only tested. A suggested move is the smallest that brings both extremes into
   range (fit.stet).
-- **Reprints.** A dimension can be offered just when it's on one printed part, and its new size is at
-  most 10 m and can't come out as nothing. For marks that would load, taking any offer brings the picked
-  gap into range (reprints.stet). That says nothing of other gaps, or of whether the part could be made.
+- **Reprints.** A dimension of the chain is considered just when it's on one printed part, and its new
+  size is at most 10 m and can't come out as nothing. For marks that would load, taking any offer brings
+  the picked gap into range. A reprint is left out just when it would cause or worsen a bind or a spoiled
+  shape, between two faces that have an answer. Each reason is reported just when some reprint was left
+  out for it (reprints.stet, harms.stet). That says nothing of faces with no answer, or of a gap that
+  becomes too loose. The offers' order, and showing the first three, are only tested.
 - **Layout.** Faces are numbered from left to right as they're drawn (section.stet). The order of two
   that meet is only tested. Two stretches that overlap never get the same lane
   (site/src/drawing/lanes.stet).
@@ -118,12 +122,15 @@ is proved to pass just the marks that are on faces which allow them, with no num
 All that the page shows and does is only tested, including that each view and button hands the right
 values to the proved code. So are the three sample drawings, which faces can touch, turning
 a number into a letter, the verdicts' words, the colors, the guess at what's missing from a broken
-chain, the chart's scale, the magnified picture, the printout, saving, undo and links.
+chain, the chart's scale, the magnified picture, the printout, saving, the notice about unreadable
+marks, clearing the marks, undo and links.
 
 - model.tests is a plain model that shares none of the page's searching, sums or formatting. The
   figures, arrowheads and roles of the drawn marks are read back and compared with it, as are the
-  verdict, the tables and the ranking. That's done for every gap of each joint (marks.tests), and
-  after each change in twelve fixed runs of shuffled edits (edits.tests).
+  verdict, the tables, the ranking and the offers. That's done for every gap of each joint
+  (marks.tests), and after each change in twelve fixed runs of shuffled edits (edits.tests).
+- The model tries each reprint out on every pair of faces. The offers, and the reasons for leaving any
+  out, are also compared with it on 900 drawn markings (rules/reprints.tests).
 - The printout's tests press Print in Chromium, and compare each joint's sheet with the model. They
   don't see the browser's dialog, or how the sheet is split into pages (panels/sheet.tests).
 - Two tabs take turns to change, undo and redo, against a plain record of each joint's past

@@ -77,8 +77,9 @@ test "a link that saves over the damaged text as the page opens doesn't hide the
 test "a tab that still has its marks when the text goes bad keeps them, with no notice" {
   tab = open_tab("/")
   damaged = damaged_save(tab)
-  tab.click("Gripper")
   tab.store(:local, "studies", damaged, is_heard: each(true, false))
+  expect gap_label(tab) == "Gap 0.31 to 1.09"
+  tab.click("Gripper")
   tab.type("Notes for whoever makes the parts", "PLA")
   tab.click("Elbow")
   expect gap_label(tab) == "Gap 0.31 to 1.09" and not tab.is_visible(notice)

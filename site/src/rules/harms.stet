@@ -1,4 +1,4 @@
-// What a new size can do to the rest of a joint, away from the gap that was picked.
+// What a new size can do to a joint, besides moving the gap that was picked.
 import ./links { Link, Span }
 import ./resizing { has_grown, the_gap_moves_as_the_role_says }
 import ./roles { role_of }

@@ -19,7 +19,7 @@ fn Offer.is_forbidden_by(self, check: Check) -> Bool { check.forbids(@step.link,
 pub data Reprints { offers: List<Offer>, others_could_bind: Bool, others_could_spoil: Bool }
 
 pub fn find(study: Study, section: Section) -> Reprints {
-  // Those that remain are in their order, and have their sizes.
+  // Those that remain keep their order and their sizes. left_out_just_for_harm says which they are.
   claim result.offers == candidates(study, section).filter(it => result.offers.has(it))
 
   all = candidates(study, section)
