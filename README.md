@@ -21,6 +21,9 @@ shoulder's chain is broken, and the gripper has two that compete. **Start over**
    Press a dimension's label to change it.
 3. **Pick the gap,** by the face on each side, and say what range you want.
 
+Under the drawing is the joint's **row** of loose parts. Press a plus to add one of your own there. Each
+part has buttons to move it, to rename it or switch it between printed and bought, and to remove it.
+
 The page then gives the extremes, highlights the biggest contributors, and offers reprints that would
 put the gap right. **Tightest** and **Loosest** push the drawing to each extreme, with the errors
 magnified. **Print** gives a marked drawing with limits to measure against, and **Copy link** shares
@@ -54,16 +57,51 @@ the marks. They're also saved in the browser, and Ctrl+Z undoes a change.
   A pair whose chain is broken, competes with another or is only a touch stops no offer.
 - The first three offers that remain are shown. The page gives each reason for which any reprint was left
   out, even one that wouldn't have been among the first three. A size that's left out can still be typed.
+  If none remains and some were left out, it gives just the reasons.
 - Offers for a gap that's just a distance come with a reminder to check the joint's fit.
 - Picking another gap forgets the range that was wanted.
-- Clear all marks removes the marks and the gap, and keeps the notes. Restore the example clears the
-  notes too. Each is one step for Undo.
+- Clear all marks removes the marks and the gap, and keeps the row and the notes. Restore the example
+  restores the row and clears the notes. Each is one step for Undo.
 - Each joint has its own Undo. It lasts until the page is left, or another tab changes that joint,
   which also closes an open form for it.
 - If the saved marks can't be read when the page opens, the joints go back to their examples. A notice
   says so until it's dismissed or the page is left, and isn't printed. The old text is kept in the
   browser, and the next save copies it to "studies.unread". A tab that's already open keeps its marks.
 - A crash of the browser can lose the latest changes, up to a minute of them.
+
+### The row
+
+The row is the loose parts between two walls: the elbow's bosses, the shoulder's bore floor and spigot,
+or the sides of the gripper's slot. A place is where two neighbours in it meet, walls included.
+
+- A row has one to eight parts. A name is trimmed, has 1 to 20 characters (Unicode code points), and
+  differs from every other part's in the joint, ignoring the case of A to Z. A refusal says why, and
+  changes nothing. Each change is one step for Undo.
+- An added part gets a dimension with its name, and the first letter that was free before the change. It
+  touches its left neighbour, and its right side takes over the place's touch and gap.
+- A removed part takes its own dimensions with it. Its two places become one, which is touching only if
+  both were, and is the gap if either was.
+- A moved part takes its own dimensions along. Touches, and a gap at a place, stay where they are.
+- A renamed part's faces take the new name, and its dimensions keep theirs.
+- Adding, removing or moving a part removes every dimension from a part in the row to any other part,
+  and the page names their letters.
+- A gap that's just a distance stays on its faces. If one goes, or they change order, no gap is picked,
+  and the page says so. If they come to meet at a place, it's a gap at that place from then on. A gap
+  that stays picked keeps its wanted range.
+- In the row, just the two faces at a place can touch, however thin the parts.
+- The drawn clearance moves as a picked gap would. The parts are stretched or squeezed to fill the rest.
+  A long name is shortened on the drawing alone, and the printout lists a changed row in full.
+- A new dimension's form starts from the widths that the parts came with. If those give no size that
+  could be entered, as across the clearance of an overfull row, its size starts blank.
+- Marks that were saved or linked with no row open on the sample's parts. Those with a row that couldn't
+  have been made on the page are damaged.
+
+These always hold:
+
+- No change of parts puts a dimension on other faces, or alters its letter or limits.
+- Moving a part never changes the figures for a gap at a place, unless the page names a dimension that
+  it removed.
+- Adding a part and removing it again restores the marks and the answer, with the same exception.
 
 It only looks along one axis, so it knows nothing of tilt, warping or a pin that's tight in its hole.
 
