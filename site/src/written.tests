@@ -170,7 +170,9 @@ fn expect_offers(tab: BrowserTab, joint: Model) {
   expect tab.texts(css(".offer b")) == shown.map(it => mm(it.size))
   if joint.move() is none { return }
 
-  var said: List<Text> = [if shown.is_empty() { no_offers } else { some_offers }]
+  var said = List<Text>()
+  if reprints.is_empty() { said.push(no_offers) }
+  if not shown.is_empty() { said.push(some_offers) }
   if not shown.is_empty() and not joint.can_collide(joint.gap.0, joint.gap.1) {
     said.push(about_distance)
   }

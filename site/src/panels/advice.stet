@@ -27,13 +27,13 @@ view Resizing(gap: Gap, by: Int) {
     <h3>
       if by > 0 { "Open the gap by {show(by)} mm" } else { "Close the gap by {show(-by)} mm" }
     </h3>
-    if offers.is_empty() {
-      <p>"No one printed part in the chain can take all of that, so look at the others."</p>
-    } else {
+    if not offers.is_empty() {
       <p>"Any one of these reprints would do it."</p>
       if not bench.section.can_touch(gap.span) {
         <p>"These only put this distance right. Check the joint's fit before you reprint."</p>
       }
+    } else if not others_could_bind and not others_could_spoil {
+      <p>"No one printed part in the chain can take all of that, so look at the others."</p>
     }
     for offer in offers[..min(offers.size, most_offers)] key offer.step.at {
       <button

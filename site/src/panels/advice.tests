@@ -75,14 +75,21 @@ test "no reprint is offered that would make a good elbow bind" {
   pick_bosses(tab)
   want(tab, "Largest", "31.70")
   expect tab.texts(css(".advice h3")) == ["Close the gap by 0.50 mm"]
-  expect offers(tab) == [] and sentences(tab) == [no_offers, about_binding]
+  expect offers(tab) == [] and sentences(tab) == [about_binding]
 
   // The elbow has 0.10 to spare, and may use up just that much.
   want(tab, "Largest", "32.099")
-  expect offers(tab) == [] and sentences(tab) == [no_offers, about_binding]
+  expect offers(tab) == [] and sentences(tab) == [about_binding]
   want(tab, "Largest", "32.10")
   expect offers(tab) == ["A 39.90", "C 4.10", "D 4.10"]
   expect sentences(tab) == [some_offers, about_distance]
+}
+
+test "when there's no reprint to leave out, the page says to look at the other parts" {
+  tab = open_tab("/")
+  pick_gap(tab, "Left washer, left face", "Left washer, right face")
+  want(tab, "Smallest", "2")
+  expect offers(tab) == [] and sentences(tab) == [no_offers]
 }
 
 test "a reprint may leave an overlap that's no worse, or one that the marks can't show" {
@@ -95,7 +102,7 @@ test "a reprint may leave an overlap that's no worse, or one that the marks can'
   expect sentences(tab) == [some_offers, about_distance]
   want(tab, "Smallest", "0")
   want(tab, "Largest", "32.19")
-  expect offers(tab) == [] and sentences(tab) == [no_offers, about_binding]
+  expect offers(tab) == [] and sentences(tab) == [about_binding]
 
   // Without the hub, the fit can't be worked out.
   press(tab, "Change B, Forearm hub")
@@ -150,7 +157,7 @@ test "both reasons can be given at once, and a size that's left out can still be
   // A at 32 would bind, H at 4 would leave the right cheek no thickness, and D at 12 would do both.
   want(tab, "Largest", "40.35")
   expect tab.texts(css(".advice h3")) == ["Close the gap by 8.00 mm"]
-  expect offers(tab) == [] and sentences(tab) == [no_offers, about_binding, about_shape]
+  expect offers(tab) == [] and sentences(tab) == [about_binding, about_shape]
   press(tab, "Change A")
   fill_limits(tab, "32", "0.1", "0.2")
   tab.click("Save")
