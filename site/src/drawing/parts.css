@@ -4,6 +4,7 @@
 .mint { --tint: light-dark(#dcefe4, #1b4146); }
 .sand { --tint: light-dark(#f5ecd6, #3e3f3c); }
 .lilac { --tint: light-dark(#e8e5f6, #33375e); }
+.sky { --tint: light-dark(#dcecfa, #1c4468); }
 .steel { --tint: light-dark(#e6eaee, #33445a); }
 
 .body { fill: var(--tint); }

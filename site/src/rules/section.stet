@@ -1,6 +1,5 @@
 // A cross section through an assembly. Its coordinates are the drawing's own, with y running down,
 // and they aren't to scale. They say what's left of what, and never enter a sum.
-import ./length { Length }
 import ./links { FaceId, Span }
 
 pub type Point = (Int, Int)
@@ -25,7 +24,7 @@ pub data Part {
 }
 
 // `modeled_at` is where the face is in the CAD model, which gives a new dimension its first size.
-pub data PartFace { name: Text, facing: Facing, x: Int, modeled_at: Length }
+pub data PartFace { name: Text, facing: Facing, x: Int, modeled_at: Int }
 
 // A stretch of a face. One that has a hole through it is cut into two.
 pub data Band { top: Int, bottom: Int }
@@ -36,7 +35,7 @@ pub data Face {
   name_in_part: Text,
   facing: Facing,
   x: Int,
-  modeled_at: Length,
+  modeled_at: Int,
   bands: List<Band>,
 }
 
@@ -71,7 +70,7 @@ pub fn Section.new(take parts: List<Part>) -> Section {
 }
 
 // The part's upright edges at x, from the top down.
-fn bands_at(part: Part, x: Int) -> List<Band> {
+pub fn bands_at(part: Part, x: Int) -> List<Band> {
   var bands = List<Band>()
   for outline in part.outlines {
     for i, (from_x, from_y) in outline {
@@ -88,15 +87,17 @@ fn bands_at(part: Part, x: Int) -> List<Band> {
 // A copy to draw, in which each point of each part has been moved sideways.
 pub fn Section.redrawn(take self, move: fn(Size, Int) -> Int) -> Section {
   for edit face in @faces { face.x = move(face.part, face.x) }
-  for at, edit part in @parts {
-    part.label_at.0 = move(at, part.label_at.0)
-    for edit ball in part.balls { ball.0 = move(at, ball.0) }
-    for edit outline in part.outlines {
-      for edit point in outline { point.0 = move(at, point.0) }
-    }
-  }
+  for at, edit part in @parts { part.move_points(x => move(at, x)) }
 
   self
+}
+
+pub fn Part.move_points(edit self, move: fn(Int) -> Int) {
+  @label_at.0 = move(@label_at.0)
+  for edit ball in @balls { ball.0 = move(ball.0) }
+  for edit outline in @outlines {
+    for edit point in outline { point.0 = move(point.0) }
+  }
 }
 
 pub fn Section.face_named(self, name: Str) -> FaceId {
