@@ -4,6 +4,7 @@ import json { Json }
 import storage
 import extra/undo { History }
 import widgets/toasts
+import ./rules/drafting
 import ./rules/study { Study }
 import ./samples/samples { Sample }
 import ./tools
@@ -27,18 +28,21 @@ var histories = Map<Sample, History<Study>>()
 // Whether the latest step in the history was typing in the notes.
 var is_typing = false
 
-pub live section = samples.drawing(@sample)
+pub live joint = samples.joint(@sample)
 pub live study = study_of(@sample)
+live own_row = @study.row
+pub live row = @own_row else @joint.row
+pub live section = drafting.draw(@joint, @own_row)
 pub live outcome = @study.outcome()
 pub live can_undo = @histories.get(@sample)?.can_undo() else false
 pub live can_redo = @histories.get(@sample)?.can_redo() else false
 
 // Page tests check this after each event. Marks that broke it would be set aside at the next visit.
-tested claim @study.suits(@section)
+tested claim @joint.admits(@study)
 
 fn read_saved(text: Str) -> Saved? {
   saved = try json.try_decode<Saved>(text)
-  if saved.studies.all((sample, study) => study.suits(samples.drawing(sample))) {
+  if saved.studies.all((sample, study) => samples.joint(sample).admits(study)) {
     saved
   } else {
     none
@@ -114,7 +118,7 @@ fn travel(take_step: fn(edit History<Study>, edit Study) -> Bool) {
 
 fn save(changed: Study) {
   @is_typing = false
-  joint = @sample
-  @store.change(saved => saved.studies[joint] = copy changed)
-  @known.studies[joint] = changed
+  opened = @sample
+  @store.change(saved => saved.studies[opened] = copy changed)
+  @known.studies[opened] = changed
 }

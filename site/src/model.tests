@@ -1,6 +1,7 @@
 // A slow, plain model of a marked joint, for the page tests to compare with. It's written from the
 // rules in README.md. It takes the samples' faces and marks as data, and calls none of the page's
 // code to search, add up, rank or write a figure.
+import ./rules/drafting
 import ./rules/section { Face }
 import ./rules/study { Study }
 import ./samples/samples { Sample }
@@ -36,9 +37,10 @@ pub fn of(sample: Sample, study: Study) -> Model {
     }
   })
 
+  section = drafting.draw(samples.joint(sample), study.row)
   Model {
-    faces: samples.drawing(sample).faces,
-    is_printed: samples.drawing(sample).parts.map(part => part.material == :printed),
+    faces: section.faces,
+    is_printed: section.parts.map(part => part.material == :printed),
     marks,
     gap: (gap.span.left, gap.span.right),
     least: gap.wanted.least,

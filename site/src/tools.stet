@@ -1,5 +1,6 @@
 // The tool that's in hand, and how far someone has got with it.
 import ./bench
+import ./rules/entry { Entry }
 import ./rules/length { Length }
 import ./rules/links { Dimension, FaceId, Limits, Link, Span }
 import ./rules/mending { Missing }
@@ -11,7 +12,7 @@ pub table Tool | label: Str       | first_hint: Str {
 }
 
 // What the dimension form opens with. A new dimension has no `original`.
-pub data Draft { span: Span, name: Text, limits: Limits, original: Dimension? = none }
+pub data Draft { span: Span, name: Text, typed: Entry, original: Dimension? = none }
 
 pub var tool = Tool.dimension
 pub var draft: Draft? = none
@@ -68,11 +69,17 @@ fn is_usable(span: Span) -> Bool {
 pub fn start_dimension(span: Span) {
   left = bench.section.part_of(span.left)
   right = bench.section.part_of(span.right)
-  size: Length = bench.section.modeled_size(span)
   error: Length = if left.material == :printed or right.material == :printed { 200 } else { 50 }
   name = if left == right { left.name } else { "{left.name} to {right.name.lower_ascii()}" }
+
+  // In an overfull row, the model can have these faces level, crossed or over 10 m apart.
+  typed = match Length.of(bench.section.modeled_size(span)) {
+    some(size) if size > 0 => Entry.of(Limits { size, over: error, under: min(error, size / 2) })
+    else => Entry { size: "", over: length.show(error), under: length.show(error) }
+  }
+
   let_go()
-  @draft = Draft { span, name, limits: Limits { size, over: error, under: min(error, size / 2) } }
+  @draft = Draft { span, name, typed }
 }
 
 pub fn supply(missing: Missing) {
@@ -85,7 +92,7 @@ pub fn supply(missing: Missing) {
 
 pub fn edit_dimension(span: Span, dimension: Dimension) {
   let_go()
-  @draft = Draft { span, name: dimension.name, limits: dimension.limits, original: dimension }
+  @draft = Draft { span, name: dimension.name, typed: Entry.of(dimension.limits), original: dimension }
 }
 
 pub fn save_draft(name: Str, limits: Limits) {

@@ -45,7 +45,9 @@ pub view Board() {
       </div>
     </div>
     <Hint case={@case}/>
-    <Zoomable label={bench.sample.title} most={4.0}><PosedDrawing case={@case}/></Zoomable>
+    <Zoomable label={bench.sample.title} most={4.0}>
+      <PosedDrawing key={bench.row} case={@case}/>
+    </Zoomable>
     <Legend outcome={bench.outcome}/>
   </section>
 }
@@ -60,6 +62,7 @@ fn shifts_for(case: Case) -> List<Int> {
   bench.section.faces.map(_ => 0)
 }
 
+// Its shifts are by face, so it has to start over for another row.
 view PosedDrawing(case: Case) {
   var shifts = shifts_for(case)
 

@@ -14,7 +14,7 @@ table Process | label: Str    | error: Int {
 
 pub view Editor(draft: Draft) {
   var name = draft.name
-  var typed = Entry.of(draft.limits)
+  var typed = draft.typed
   var mistake: Mistake? = none
 
   fn save() {

@@ -56,7 +56,7 @@ view StartOver() {
     view label() { "Start over" }
     <menus.MenuItem
       on.click={
-        bench.replace_study(Study { notes: bench.study.notes })
+        bench.replace_study(Study { ..bench.study, links: [], gap: none })
         tools.choose(:touch)
       }
     >

@@ -1,7 +1,10 @@
 // A sample, taken apart into the parts that stay fixed and the row that can be changed.
+import unicode
+import ./drafting
 import ./links { FaceId }
-import ./row { LoosePart, Row }
+import ./row { LoosePart, Row, fault_in }
 import ./section { Part, Section }
+import ./study { Study }
 
 // `wall` is the face on the left of the row. It has the same id whatever the row is, and is followed
 // by two faces for each loose part and then by the right wall. `looks` has the sample's own loose
@@ -25,3 +28,34 @@ pub fn Joint.new(take drawing: Section, left_wall: Str, right_wall: Str) -> Join
 
 // The face on the right of a row.
 pub fn Joint.far_wall(self, row: Row) -> FaceId { @wall + 2 * row.parts.size + 1 }
+
+// Whether someone could have made this row and these marks. A study that comes from storage or from
+// a link has to pass before it's drawn.
+pub fn Joint.admits(self, study: Study) -> Bool {
+  if study.row is some(row) and not @could_have(row) { return false }
+  study.suits(drafting.draw(self, study.row))
+}
+
+fn Joint.could_have(self, row: Row) -> Bool {
+  // No change takes the clearance away from the right wall.
+  if @row.clearance == @row.parts.size and row.clearance != row.parts.size { return false }
+
+  for at, part in row.parts {
+    earlier = row.parts[..at]
+    if part.name != unicode.trim(part.name) { return false }
+    if fault_in(part.name, @names_with(earlier)) is not none { return false }
+    is_real = match part.origin {
+      :sample(position) => position < @looks.size and earlier.all(it => it.origin != part.origin)
+      :added(width) => width > 0
+    }
+
+    if not is_real { return false }
+  }
+
+  true
+}
+
+// The names of the fixed parts, and of these loose ones.
+pub fn Joint.names_with(self, loose: [LoosePart]) -> List<Text> {
+  @fixed.map(part => part.name) + loose.map(part => part.name)
+}

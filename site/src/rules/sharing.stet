@@ -14,7 +14,7 @@ pub fn pack(shared: Shared) -> Text { prefix + codec.base64_url(json.encode(shar
 pub fn unpack(fragment: Str) -> Shared? {
   bytes = try codec.from_base64_exact(try fragment.strip_prefix(prefix), codec.base64_url_safe)
   shared = try json.try_decode<Shared>(try bytes.utf8())
-  if shared.study.suits(samples.drawing(shared.sample)) { shared } else { none }
+  if samples.joint(shared.sample).admits(shared.study) { shared } else { none }
 }
 
 test "a link brings back just what was packed" (sample: Sample, notes: Text) {

@@ -2,11 +2,14 @@
 import json { Json }
 import ./fit { Wanted }
 import ./links { Dimension, Limits, Link, Span }
+import ./row { Row }
 import ./section { Section }
 import ./stack { Outcome }
 
 pub data Gap is Json { span: Span, wanted: Wanted = Wanted {} }
-pub data Study is Json { links: List<Link> = [], gap: Gap? = none, notes: Text = "" }
+
+// There's no `row` while the parts are the sample's own.
+pub data Study is Json { links: List<Link> = [], gap: Gap? = none, notes: Text = "", row: Row? = none }
 
 // It's none until a gap has been picked.
 pub fn Study.outcome(self) -> Outcome? {
@@ -121,8 +124,7 @@ pub fn Study.want(edit self, wanted: Wanted) {
   if edit @gap is some(gap) { gap.wanted = wanted }
 }
 
-// Whether someone could have made these marks on this section. A study that comes from storage or
-// from a link has to pass before it's drawn.
+// Whether someone could have made these marks on this section.
 pub fn Study.suits(self, section: Section) -> Bool {
   claim result == could_be_marked(self, section)
 
