@@ -31,7 +31,7 @@ var is_typing = false
 pub live joint = samples.joint(@sample)
 pub live study = study_of(@sample)
 live own_row = @study.row
-pub live row = @own_row else @joint.row
+pub live row = @joint.row_in(@study)
 pub live section = drafting.draw(@joint, @own_row)
 pub live outcome = @study.outcome()
 pub live can_undo = @histories.get(@sample)?.can_undo() else false

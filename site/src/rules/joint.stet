@@ -26,6 +26,11 @@ pub fn Joint.new(take drawing: Section, left_wall: Str, right_wall: Str) -> Join
   Joint { drawing, wall, row: Row { parts, clearance }, looks, fixed }
 }
 
+pub fn Joint.row_in(self, study: Study) -> Row { study.row else @row }
+
+// A row that's back to the sample's isn't kept, so that the study can equal the example again.
+pub fn Joint.unless_sample(self, take row: Row) -> Row? { if row == @row { none } else { row } }
+
 // The face on the right of a row.
 pub fn Joint.far_wall(self, row: Row) -> FaceId { @wall + 2 * row.parts.size + 1 }
 

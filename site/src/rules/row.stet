@@ -21,6 +21,9 @@ pub table Refusal | message: Str {
   long_name | "A name can have 20 characters at most."
   broken_name | "A name has to be on one line."
   taken_name | "Another part in this joint has that name."
+  full_row | "A row can have eight parts at most. Remove one to make room."
+  last_part | "A row needs at least one part, so the last can't be removed."
+  at_wall | "That part is already next to the wall."
 }
 
 // Why a name that's already trimmed won't do beside the other parts' names.

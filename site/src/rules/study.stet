@@ -79,9 +79,16 @@ pub fn Study.add_dimension(edit self, span: Span, name: Str, limits: Limits) {
     and every earlier in 0..added.number { is_taken(earlier, old @links) }
   claim identical(self, Study { ..old self, links: @links })
 
+  number = @first_free_number()
+  @links.push(Link { span, tie: :dimension(Dimension { number, name, limits }) })
+}
+
+pub fn Study.first_free_number(self) -> Size {
+  claim not is_taken(result, @links) and every earlier in 0..result { is_taken(earlier, @links) }
+
   var number: Size = 0
   while @find_dimension(number) is not none { number += 1 }
-  @links.push(Link { span, tie: :dimension(Dimension { number, name, limits }) })
+  number
 }
 
 pub fn Study.change_dimension(edit self, changed: Dimension) {
