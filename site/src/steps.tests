@@ -37,3 +37,18 @@ pub fn resize_hub(tab: BrowserTab, size: Str) {
   tab.type(css("#dimension-size"), size)
   tab.click("Save")
 }
+
+pub fn row_names(tab: BrowserTab) -> List<Text> { tab.texts(css(".loose-part b")) }
+pub fn row_news(tab: BrowserTab) -> List<Text> { tab.texts(css(".loose-parts [role=status] p")) }
+pub fn remove_part(tab: BrowserTab, name: Str) { press(tab, "Remove {name} from the row") }
+
+pub fn remove_dimension(tab: BrowserTab, letter: Str) {
+  press(tab, "Change {letter}")
+  tab.click(css("dialog .remove"))
+}
+
+pub fn offers(tab: BrowserTab) -> List<Text> {
+  sizes = tab.texts(css(".offer b"))
+  letters = tab.texts(css(".offer .letter"))
+  List.filled_by(sizes.size, i => "{letters[i]} {sizes[i]}")
+}

@@ -4,6 +4,10 @@ import ./rules/entry { Entry }
 import ./rules/length { Length }
 import ./rules/links { Dimension, FaceId, Limits, Link, Span }
 import ./rules/mending { Missing }
+import ./rules/rearranging { Losses }
+import ./rules/row { Refusal }
+import ./rules/section { Facing }
+import ./rules/study { Study }
 
 pub table Tool | label: Str       | first_hint: Str {
   touch        | "Touching faces" | "Press a ring where two faces touch. Press it again if they don't."
@@ -23,6 +27,10 @@ pub var held: FaceId? = none
 // Why the last face that was picked wouldn't do.
 pub var refusal: Text? = none
 
+// What came of the last try at changing the row.
+pub type RowNews = refused(Refusal) | changed(Losses)
+pub var row_news: RowNews? = none
+
 pub fn choose(chosen: Tool) {
   @tool = chosen
   let_go()
@@ -33,6 +41,7 @@ pub fn let_go() {
   @held = none
   @refusal = none
   @draft = none
+  @row_news = none
 }
 
 pub fn pick(face: FaceId) {
@@ -107,4 +116,28 @@ pub fn remove_draft() {
   removed = @draft.take() else return
   original = removed.original else return
   bench.change(study => study.remove(Link { span: removed.span, tie: :dimension(original) }))
+}
+
+pub fn remove_part(at: Size) {
+  change_row(study => rearranging.remove_part(edit study, bench.joint, at)) catch refusal {
+    @row_news = :refused(refusal)
+  }
+}
+
+// Returns false if the part can't go that way.
+pub fn move_part(at: Size, toward: Facing) -> Bool {
+  change_row(study => rearranging.move_part(edit study, bench.joint, at, toward)) catch refusal {
+    @row_news = :refused(refusal)
+    return false
+  }
+
+  true
+}
+
+// This lets go of a held face too, since its id may now be another's.
+fn change_row(make_change: fn(edit Study) -> Losses fails Refusal) {
+  var changed = copy bench.study
+  losses = make_change(edit changed)
+  bench.replace_study(changed)
+  @row_news = :changed(losses)
 }

@@ -1,5 +1,5 @@
 import test_tabs { BrowserTab, css, open_tab }
-import ../steps { extremes, fill_limits, pick_gap, press, resize_hub, want }
+import ../steps { extremes, fill_limits, offers, pick_gap, press, resize_hub, want }
 import ../written { about_binding, about_distance, about_shape, no_offers, some_offers }
 
 with test_tabs
@@ -59,12 +59,6 @@ test "a range that's backward is held until it's mended, and Undo puts the field
   expect tab.texts(css(".advice h3")) == ["Open the gap by 2.19 mm"]
   press(tab, "Undo")
   expect (tab.value("Smallest gap wanted"), tab.value("Largest gap wanted")) == ("0.10", "1.00")
-}
-
-fn offers(tab: BrowserTab) -> List<Text> {
-  sizes = tab.texts(css(".offer b"))
-  letters = tab.texts(css(".offer .letter"))
-  List.filled_by(sizes.size, i => "{letters[i]} {sizes[i]}")
 }
 
 fn pick_bosses(tab: BrowserTab) { pick_gap(tab, "Left cheek, boss", "Right cheek, boss") }

@@ -1,4 +1,4 @@
-.board { overflow: hidden; background: var(--paper); border: 1px solid var(--border); border-radius: var(--radius); }
+.board { overflow: clip; background: var(--paper); border: 1px solid var(--border); border-radius: var(--radius); }
 .toolbar { display: flex; flex-wrap: wrap; justify-content: space-between; gap: 0.5rem; padding: 0.6rem 0.75rem 0; }
 
 /* The hint keeps its height, so that the drawing doesn't move between two presses. */

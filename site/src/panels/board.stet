@@ -8,6 +8,7 @@ import ../drawing/legend { Legend }
 import ../drawing/pose
 import ../rules/stack { Case }
 import ../tools { Tool }
+import ./loose_parts { LooseParts }
 
 const glide_ms = 450.0
 
@@ -49,6 +50,7 @@ pub view Board() {
       <PosedDrawing key={bench.row} case={@case}/>
     </Zoomable>
     <Legend outcome={bench.outcome}/>
+    <LooseParts/>
   </section>
 }
 

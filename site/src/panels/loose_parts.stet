@@ -1,0 +1,85 @@
+// The row's parts from left to right, with the buttons that change them.
+import icons { Icon }
+import ../bench
+import ../rules/rearranging { Losses }
+import ../rules/row { LoosePart }
+import ../rules/section { Facing }
+import ../tools
+
+// No button is disabled, so that pressing one that won't do says why.
+pub view LooseParts() {
+  faces = bench.section.faces
+  (left, right) = (faces[bench.joint.wall], faces[bench.joint.far_wall(bench.row)])
+
+  <section class="loose-parts" aria-labelledby="loose-parts-title" tabindex="-1">
+    <hgroup>
+      <h2 id="loose-parts-title">"Parts in the row"</h2>
+      <p>"From {left.name} to {right.name}"</p>
+    </hgroup>
+    <ol>
+      for at, part in bench.row.parts key at {
+        <li><PartCard at={at} part={part}/></li>
+      }
+    </ol>
+    <div class="news" role="status">
+      match tools.row_news {
+        some(:refused(refusal)) => <p class="refused">{refusal.message}</p>
+        some(:changed(losses)) => <Lost losses={losses}/>
+        none => {}
+      }
+    </div>
+  </section>
+}
+
+view PartCard(at: Size, part: LoosePart) {
+  <div class="loose-part">
+    <span class="title">
+      <b>{part.name}</b>
+      <small>
+        if part.is_printed { "Printed" } else { "Bought" }
+      </small>
+    </span>
+    <span class="buttons">
+      <MoveButton at={at} name={part.name} toward={:left}/>
+      <MoveButton at={at} name={part.name} toward={:right}/>
+      <IconButton label="Remove {part.name} from the row" on.click={tools.remove_part(at)}>
+        <Icon name={icons.trash_2}/>
+      </IconButton>
+    </span>
+  </div>
+}
+
+// The focus goes along with the part, so that the same key moves it on.
+view MoveButton(at: Size, name: Str, toward: Facing) {
+  to = if toward == :left { at - 1 } else { at + 1 }
+
+  <IconButton
+    id="move-{at}-{toward.name}"
+    label="Move {name} {toward.name}"
+    on.click={if tools.move_part(at, toward) { Window.focus("move-{to}-{toward.name}") }}
+  >
+    <Icon name={if toward == :left { icons.arrow_left } else { icons.arrow_right }}/>
+  </IconButton>
+}
+
+view IconButton(label: Str, children: view(), ...button) {
+  <button class="ghost icon small" aria-label={label} data-tip={label} ...>children()</button>
+}
+
+view Lost(losses: Losses) {
+  letters = losses.dimensions.sorted_by(it => it.number).map(it => it.letter())
+
+  match letters {
+    [] => {}
+    [only] => <p>"Dimension {only} was removed, since it was measured on the old row."</p>
+    else => {
+      <p>
+        "Dimensions {letters[..letters.size - 1].join(", ")} and {letters[letters.size - 1]} "
+        "were removed, since they were measured on the old row."
+      </p>
+    }
+  }
+  if losses.has_lost_gap {
+    <p>"No gap is picked now, since its faces have changed order or one has gone."</p>
+  }
+}
