@@ -10,6 +10,7 @@ import ./panels/board { Board }
 import ./panels/details { Details }
 import ./panels/editor { Editor }
 import ./panels/masthead { Masthead }
+import ./panels/part_form { PartForm }
 import ./panels/share { ReplaceQuestion }
 import ./panels/sheet { Sheet }
 import ./tools
@@ -47,6 +48,7 @@ view Page() {
     </main>
     <Sheet/>
     if tools.draft is some(draft) { <Editor draft={draft}/> }
+    if tools.part_draft is some(draft) { <PartForm draft={draft}/> }
     <ReplaceQuestion/>
     <toasts.ToastList/>
     <Hatches/>

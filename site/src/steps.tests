@@ -52,3 +52,23 @@ pub fn offers(tab: BrowserTab) -> List<Text> {
   letters = tab.texts(css(".offer .letter"))
   List.filled_by(sizes.size, i => "{letters[i]} {sizes[i]}")
 }
+
+// `place` is as the button gives it, such as "Left washer and Forearm".
+pub fn add_part(tab: BrowserTab, place: Str, name: Str, made: Str, size: Str, error: Str) {
+  press(tab, "Add a part between {place}")
+  tab.type("Name", name)
+  tab.click(role(:radio, made))
+  fill_limits(tab, size, error, error)
+  tab.click(css("dialog .primary"))
+}
+
+pub fn add_shim(tab: BrowserTab, place: Str) {
+  add_part(tab, place, "Shim", "Bought", "0.20", "0.02")
+}
+
+pub fn change_part(tab: BrowserTab, was: Str, name: Str, made: Str) {
+  press(tab, "Rename or switch {was}")
+  tab.type("Name", name)
+  tab.click(role(:radio, made))
+  tab.click("Save")
+}

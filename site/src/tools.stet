@@ -5,7 +5,7 @@ import ./rules/length { Length }
 import ./rules/links { Dimension, FaceId, Limits, Link, Span }
 import ./rules/mending { Missing }
 import ./rules/rearranging { Losses }
-import ./rules/row { Refusal }
+import ./rules/row { Refusal, most_parts }
 import ./rules/section { Facing }
 import ./rules/study { Study }
 
@@ -31,6 +31,10 @@ pub var refusal: Text? = none
 pub type RowNews = refused(Refusal) | changed(Losses)
 pub var row_news: RowNews? = none
 
+// What the part form is open for.
+pub type PartDraft = new(place: Size) | existing(at: Size)
+pub var part_draft: PartDraft? = none
+
 pub fn choose(chosen: Tool) {
   @tool = chosen
   let_go()
@@ -41,6 +45,7 @@ pub fn let_go() {
   @held = none
   @refusal = none
   @draft = none
+  @part_draft = none
   @row_news = none
 }
 
@@ -101,7 +106,12 @@ pub fn supply(missing: Missing) {
 
 pub fn edit_dimension(span: Span, dimension: Dimension) {
   let_go()
-  @draft = Draft { span, name: dimension.name, typed: Entry.of(dimension.limits), original: dimension }
+  @draft = Draft {
+    span,
+    name: dimension.name,
+    typed: Entry.of(dimension.limits),
+    original: dimension,
+  }
 }
 
 pub fn save_draft(name: Str, limits: Limits) {
@@ -116,6 +126,33 @@ pub fn remove_draft() {
   removed = @draft.take() else return
   original = removed.original else return
   bench.change(study => study.remove(Link { span: removed.span, tie: :dimension(original) }))
+}
+
+// A full row is refused now, before anyone has filled in the form.
+pub fn start_part(place: Size) {
+  let_go()
+  if bench.row.parts.size == most_parts {
+    @row_news = :refused(:full_row)
+  } else {
+    @part_draft = :new(place)
+  }
+}
+
+pub fn edit_part(at: Size) {
+  let_go()
+  @part_draft = :existing(at)
+}
+
+pub fn add_part(place: Size, name: Str, is_printed: Bool, limits: Limits) {
+  change_row(
+    study => rearranging.add_part(edit study, bench.joint, place, name, is_printed, limits)
+  )
+}
+
+pub fn change_part(at: Size, name: Str, is_printed: Bool) {
+  var changed = copy bench.study
+  rearranging.change_part(edit changed, bench.joint, at, name, is_printed)
+  bench.replace_study(changed)
 }
 
 pub fn remove_part(at: Size) {

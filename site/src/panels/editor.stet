@@ -27,29 +27,11 @@ pub view Editor(draft: Draft) {
     tools.save_draft(if @name.is_blank() { draft.name } else { @name.trim() }, limits)
   }
 
-  fn use_error(error: Int) {
-    @typed = Entry { size: @typed.size, over: length.show(error), under: length.show(error) }
-    @mistake = none
-  }
-
   <dialog.Dialog aria-labelledby="editor-title" on.close={tools.let_go()}>
     <form on.submit={save()} on.input={@mistake = none}>
       <Heading draft={draft}/>
       <label>"Name" <input maxlength="40" autocomplete="off" value={edit @name}/></label>
-      <div class="fields">
-        <LengthField field={:size} text={edit @typed.size} mistake={@mistake}/>
-        <LengthField field={:over} text={edit @typed.over} mistake={@mistake}/>
-        <LengthField field={:under} text={edit @typed.under} mistake={@mistake}/>
-      </div>
-      if @mistake is some(mistake) { <p class="danger" role="alert">{mistake.message}</p> }
-      <div class="row presets">
-        <span class="muted">"Not measured yet? Start from a rough guess."</span>
-        for process in Process.all {
-          <button type="button" class="small" on.click={use_error(process.error)}>
-            "{process.label} ±{length.show(process.error)}"
-          </button>
-        }
-      </div>
+      <LimitFields typed={edit @typed} mistake={edit @mistake} takes_focus={true}/>
       <footer>
         if draft.original is not none {
           <button type="button" class="ghost remove" on.click={tools.remove_draft()}>
@@ -80,7 +62,34 @@ view Heading(draft: Draft) {
   </hgroup>
 }
 
-view LengthField(field: Field, edit text: Text, mistake: Mistake?) {
+pub view LimitFields(edit typed: Entry, edit mistake: Mistake?, takes_focus: Bool = false) {
+  fn use_error(error: Int) {
+    @typed = Entry { size: @typed.size, over: length.show(error), under: length.show(error) }
+    @mistake = none
+  }
+
+  <div class="fields">
+    <LengthField
+      field={:size}
+      text={edit @typed.size}
+      mistake={@mistake}
+      takes_focus={takes_focus}
+    />
+    <LengthField field={:over} text={edit @typed.over} mistake={@mistake}/>
+    <LengthField field={:under} text={edit @typed.under} mistake={@mistake}/>
+  </div>
+  if @mistake is some(mistake) { <p class="danger" role="alert">{mistake.message}</p> }
+  <div class="row presets">
+    <span class="muted">"Not measured yet? Start from a rough guess."</span>
+    for process in Process.all {
+      <button type="button" class="small" on.click={use_error(process.error)}>
+        "{process.label} ±{length.show(process.error)}"
+      </button>
+    }
+  </div>
+}
+
+view LengthField(field: Field, edit text: Text, mistake: Mistake?, takes_focus: Bool = false) {
   <label>
     {field.label}
     <span class="input">
@@ -90,7 +99,7 @@ view LengthField(field: Field, edit text: Text, mistake: Mistake?) {
         aria-invalid={mistake?.field == field}
         inputmode="decimal"
         autocomplete="off"
-        autofocus={field == :size}
+        autofocus={takes_focus}
         value={edit @text}
       />
       <span class="muted">"mm"</span>

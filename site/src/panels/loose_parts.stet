@@ -18,7 +18,11 @@ pub view LooseParts() {
     </hgroup>
     <ol>
       for at, part in bench.row.parts key at {
-        <li><PartCard at={at} part={part}/></li>
+        <li>
+          <AddButton place={at}/>
+          <PartCard at={at} part={part}/>
+          if at == bench.row.parts.size - 1 { <AddButton place={at + 1}/> }
+        </li>
       }
     </ol>
     <div class="news" role="status">
@@ -29,6 +33,16 @@ pub view LooseParts() {
       }
     </div>
   </section>
+}
+
+view AddButton(place: Size) {
+  <IconButton
+    class="add"
+    label="Add a part {bench.joint.describe_place(bench.row, place)}"
+    on.click={tools.start_part(place)}
+  >
+    <Icon name={icons.circle_plus}/>
+  </IconButton>
 }
 
 view PartCard(at: Size, part: LoosePart) {
@@ -42,6 +56,9 @@ view PartCard(at: Size, part: LoosePart) {
     <span class="buttons">
       <MoveButton at={at} name={part.name} toward={:left}/>
       <MoveButton at={at} name={part.name} toward={:right}/>
+      <IconButton label="Rename or switch {part.name}" on.click={tools.edit_part(at)}>
+        <Icon name={icons.pencil}/>
+      </IconButton>
       <IconButton label="Remove {part.name} from the row" on.click={tools.remove_part(at)}>
         <Icon name={icons.trash_2}/>
       </IconButton>

@@ -6,9 +6,9 @@ import ./row { LoosePart, Row, fault_in }
 import ./section { Part, Section }
 import ./study { Study }
 
-// `wall` is the face on the left of the row. It has the same id whatever the row is, and is followed
-// by two faces for each loose part and then by the right wall. `looks` has the sample's own loose
-// parts as it draws them, from left to right.
+// `wall` is the face on the left of the row. It has the same id whatever the row is, and is
+// followed by two faces for each loose part and then by the right wall. `looks` has the sample's
+// own loose parts as it draws them, from left to right.
 pub data Joint { drawing: Section, wall: FaceId, row: Row, looks: List<Part>, fixed: List<Part> }
 
 pub fn Joint.new(take drawing: Section, left_wall: Str, right_wall: Str) -> Joint {
@@ -29,10 +29,19 @@ pub fn Joint.new(take drawing: Section, left_wall: Str, right_wall: Str) -> Join
 pub fn Joint.row_in(self, study: Study) -> Row { study.row else @row }
 
 // A row that's back to the sample's isn't kept, so that the study can equal the example again.
-pub fn Joint.unless_sample(self, take row: Row) -> Row? { if row == @row { none } else { row } }
+pub fn Joint.unless_sample(self, take row: Row) -> Row? {
+  if row == @row { none } else { row }
+}
 
 // The face on the right of a row.
 pub fn Joint.far_wall(self, row: Row) -> FaceId { @wall + 2 * row.parts.size + 1 }
+
+// A wall is called by its face, since the gripper's two are on one part.
+pub fn Joint.describe_place(self, row: Row, place: Size) -> Text {
+  (left, right) = (@drawing.faces[@wall], @drawing.faces[@far_wall(@row)])
+  neighbours = [left.name] + row.parts.map(part => part.name) + [right.name]
+  "between {neighbours[place]} and {neighbours[place + 1]}"
+}
 
 // Whether someone could have made this row and these marks. A study that comes from storage or from
 // a link has to pass before it's drawn.

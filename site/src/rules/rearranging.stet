@@ -59,7 +59,7 @@ pub fn change_part(edit study: Study, joint: Joint, at: Size, typed_name: Str, i
   study.row = joint.unless_sample(Row { parts: changed, clearance })
 }
 
-fn read_name(typed: Str, others: [Text]) -> Text {
+pub fn read_name(typed: Str, others: [Text]) -> Text {
   name = unicode.trim(typed)
   if fault_in(name, others) is some(refusal) { fail refusal }
   name

@@ -17,13 +17,13 @@ pub data Row is Json { parts: List<LoosePart>, clearance: Size }
   where 1 <= parts.size <= most_parts and clearance <= parts.size
 
 pub table Refusal | message: Str {
-  no_name | "Give the part a name."
-  long_name | "A name can have 20 characters at most."
-  broken_name | "A name has to be on one line."
-  taken_name | "Another part in this joint has that name."
-  full_row | "A row can have eight parts at most. Remove one to make room."
-  last_part | "A row needs at least one part, so the last can't be removed."
-  at_wall | "That part is already next to the wall."
+  no_name         | "Give the part a name."
+  long_name       | "A name can have 20 characters at most."
+  broken_name     | "A name has to be on one line."
+  taken_name      | "Another part in this joint has that name."
+  full_row        | "A row can have eight parts at most. Remove one to make room."
+  last_part       | "A row needs at least one part, so the last can't be removed."
+  at_wall         | "That part is already next to the wall."
 }
 
 // Why a name that's already trimmed won't do beside the other parts' names.

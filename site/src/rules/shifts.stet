@@ -78,7 +78,9 @@ fn RowFaces.link_after(self, shift: Shift, link: Link, marked: [Link]) -> Link? 
   // Of the touches on each side of a removed part, the right one stays, if there were both.
   if shift is :remove(at) {
     on_left = Link { span: @at_place(at), tie: :touch }
-    if link == on_left or (link.span == @at_place(at + 1) and not marked.has(on_left)) { return none }
+    if link == on_left or (link.span == @at_place(at + 1) and not marked.has(on_left)) {
+      return none
+    }
   }
 
   Link { ..link, span: try @gap_after(shift, link.span) }

@@ -9,7 +9,12 @@ import ./stack { Outcome }
 pub data Gap is Json { span: Span, wanted: Wanted = Wanted {} }
 
 // There's no `row` while the parts are the sample's own.
-pub data Study is Json { links: List<Link> = [], gap: Gap? = none, notes: Text = "", row: Row? = none }
+pub data Study is Json {
+  links: List<Link> = [],
+  gap: Gap? = none,
+  notes: Text = "",
+  row: Row? = none,
+}
 
 // It's none until a gap has been picked.
 pub fn Study.outcome(self) -> Outcome? {
