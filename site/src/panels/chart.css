@@ -1,10 +1,10 @@
 .chart { --names: 11.5rem; position: relative; padding-bottom: 1.3rem; font-size: 0.85rem; }
 ol { margin: 0; padding: 0; list-style: none; }
-li { display: grid; grid-template-columns: var(--names) 1fr; align-items: center; height: 1.75rem; margin: 0; }
+li { display: grid; grid-template-columns: var(--names) 1fr; align-items: center; min-height: 1.75rem; margin: 0; }
 
 .who { display: flex; align-items: center; gap: 0.4rem; margin-right: 0.4rem; padding: 2px 0.45rem 2px 2px; border-radius: 1rem; }
 .major .who { background: var(--highlight); font-weight: 600; }
-.name { flex: 1; overflow: hidden; white-space: nowrap; text-overflow: ellipsis; }
+.name { flex: 1; min-width: 0; overflow-wrap: anywhere; line-height: 1.15; }
 .share, .ticks { font-variant-numeric: tabular-nums; }
 
 .track { position: relative; z-index: 1; height: 0.8rem; }

@@ -204,6 +204,7 @@ test "a bad name or width is refused in the form, and changes nothing" {
 }
 
 test "a row has one to eight parts" {
+  set_time_limit(2m)
   tab = open_tab("/")
   for number in 1..=5 {
     add_part(

@@ -23,5 +23,5 @@ header p { border-left: 1px solid var(--ink); }
 .paper :global(.dimensions) { margin-inline: 0; padding-inline: 0; }
 
 .blank { display: block; width: 22mm; height: 6mm; border: 1px solid var(--faint-ink); }
-.about, .notes { margin-bottom: 0; }
+.about, .in-row, .notes { margin-bottom: 0; }
 .notes { white-space: pre-wrap; overflow-wrap: anywhere; }

@@ -5,6 +5,7 @@ import ../bench
 import ../drawing/callouts
 import ../drawing/drawing { Drawing }
 import ../drawing/legend { Legend }
+import ../rules/row { Row }
 import ./dimensions { DimensionTable }
 import ./verdict { Figures, Headline }
 
@@ -23,6 +24,7 @@ pub view Sheet() {
       <Legend outcome={bench.outcome}/>
     </div>
     <Result/>
+    if bench.study.row is some(row) { <RowInFull row={row}/> }
     <DimensionTable
       study={bench.study}
       outcome={bench.outcome}
@@ -78,6 +80,13 @@ view Result() {
   } else {
     <Unchecked reason="No gap has been picked."/>
   }
+}
+
+// The drawing may have cut a name short, and a part with no dimension isn't in the table.
+view RowInFull(row: Row) {
+  parts = row.parts.map(it => "{it.name} ({if it.is_printed { "printed" } else { "bought" }})")
+
+  <p class="in-row"><b>"Parts in the row, from the left: "</b> "{parts.join(", ")}."</p>
 }
 
 view Unchecked(reason: Str) {

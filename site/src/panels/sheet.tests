@@ -2,7 +2,7 @@ import test_tabs { css, open_tab, wait }
 import ../model
 import ../samples/samples { Sample }
 import ../session
-import ../steps { press }
+import ../steps { change_part, press }
 import ../written { expect_printout }
 
 with test_tabs
@@ -91,4 +91,15 @@ test "a drawing with no gap is printed with its limits, and no answer" {
     == ["The fit hasn't been checked", "No gap has been picked."]
   expect tab.texts(css(".paper .figures")) == ["28.50 ±0.20"] and tab.count(css(".paper dd")) == 0
   expect tab.texts(css(".paper tbody tr > *"))[1..5] == ["28.50", "28.30", "28.70", "No gap picked"]
+}
+
+test "a changed row is printed with its names in full" {
+  tab = open_tab("/")
+  expect tab.count(css(".paper .in-row")) == 0
+  change_part(tab, "Left washer", "Thrust washer, brass", "Printed")
+  tab.set_printing(true)
+  expect tab.texts(css(".paper .part-name"))[4..] == ["Thrust…", "Forearm", "Washer"]
+  expect tab.texts(css(".paper .in-row")) == [
+    "Parts in the row, from the left: Thrust washer, brass (printed), Forearm (printed), Right washer (bought).",
+  ]
 }
