@@ -46,6 +46,10 @@ pub fn lay_out(section: Section, study: Study, outcome: Outcome?) -> Layout {
     }
   }
 
+  arrange(section, callouts, missing_touches)
+}
+
+fn arrange(section: Section, take callouts: List<Callout>, take missing_touches: List<Span>) -> Layout {
   // Short lines go nearest the parts, so that fewer lines cross.
   callouts.sort_by(callout => section.width_of(callout.span))
   above = stack_up(section, callouts.filter(it => it.side == :above), section.top() - 22, -1)
@@ -121,9 +125,9 @@ fn Callout.extent(self, section: Section) -> Extent {
   }
 }
 
-// At an extreme, the chain's labels give the sizes that lead to it. Those are shorter than the
-// usual labels, so they fit the same lanes.
-pub fn Layout.relabeled(take self, outcome: Outcome?, case: Case) -> Layout {
+// At an extreme, the chain's labels give the sizes that lead to it. They keep their lanes, unless
+// the parts have been squeezed so much that two labels would meet.
+pub fn Layout.relabeled(take self, outcome: Outcome?, case: Case, posed: Section) -> Layout {
   some(:solved(stack)) = outcome else return self
   if case == :as_designed { return self }
 
@@ -136,7 +140,17 @@ pub fn Layout.relabeled(take self, outcome: Outcome?, case: Case) -> Layout {
     }
   }
 
-  self
+  if @is_crowded(posed) { arrange(posed, @callouts, @missing_touches) } else { self }
+}
+
+fn Layout.is_crowded(self, section: Section) -> Bool {
+  labels = @callouts.map(it => (it.y, it.label_left(section), it.label_width())).sorted()
+  for at in 1..labels.size {
+    (y, left, width) = labels[at - 1]
+    if labels[at].0 == y and labels[at].1 < left + width { return true }
+  }
+
+  false
 }
 
 fn label_at_limit(dimension: Dimension, opens: Bool, case: Case) -> Text {

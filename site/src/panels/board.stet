@@ -70,8 +70,8 @@ view PosedDrawing(case: Case) {
 
   live target = shifts_for(case)
   live posed = pose.apply(bench.section, @shifts)
-  live layout =
-    callouts.lay_out(bench.section, bench.study, bench.outcome).relabeled(bench.outcome, case)
+  live layout = callouts.lay_out(bench.section, bench.study, bench.outcome)
+    .relabeled(bench.outcome, case, pose.apply(bench.section, @target))
 
   task glide {
     restart on @target
