@@ -49,7 +49,11 @@ pub fn lay_out(section: Section, study: Study, outcome: Outcome?) -> Layout {
   arrange(section, callouts, missing_touches)
 }
 
-fn arrange(section: Section, take callouts: List<Callout>, take missing_touches: List<Span>) -> Layout {
+fn arrange(
+  section: Section,
+  take callouts: List<Callout>,
+  take missing_touches: List<Span>,
+) -> Layout {
   // Short lines go nearest the parts, so that fewer lines cross.
   callouts.sort_by(callout => section.width_of(callout.span))
   above = stack_up(section, callouts.filter(it => it.side == :above), section.top() - 22, -1)
