@@ -176,7 +176,7 @@ pub fn read_name(typed: Str, others: [Text]) -> Text {
   name
 }
 
-fn faces_of(study: Study, joint: Joint) -> RowFaces {
+pub fn faces_of(study: Study, joint: Joint) -> RowFaces {
   RowFaces { wall: joint.wall, parts: joint.row_in(study).parts.size }
 }
 

@@ -69,7 +69,7 @@ pub fn RowFaces.links_after(self, shift: Shift, marked: [Link]) -> List<Link> {
   marked.filter_map(link => @link_after(shift, link, marked))
 }
 
-fn RowFaces.link_after(self, shift: Shift, link: Link, marked: [Link]) -> Link? {
+pub fn RowFaces.link_after(self, shift: Shift, link: Link, marked: [Link]) -> Link? {
   if link.tie is :dimension(_) {
     if @outdated(link) is not none { return none }
     return Link { ..link, span: try @faces_after(shift, link.span) }

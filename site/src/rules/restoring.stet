@@ -1,0 +1,100 @@
+// Proves that adding a part and removing it again restores the marks.
+import ./joint { Joint }
+import ./links { Limits, Link, Span }
+import ./rearranging { add_part, faces_of, remove_part }
+import ./row_terms { touches_only_at_places }
+import ./shifts { RowFaces }
+import ./study { Study }
+
+// The marks even keep their order, so the answer is found from just what it was before. Nothing
+// calls this, which is here to be proved.
+pub fn adding_and_removing_restores(
+  study: Study,
+  joint: Joint,
+  place: Size,
+  name: Str,
+  is_printed: Bool,
+  limits: Limits,
+) -> Bool {
+  proved require touches_only_at_places(study, joint)
+  require place <= joint.row_in(study).parts.size
+  claim result
+
+  var changed = copy study
+  losses = add_part(edit changed, joint, place, name, is_printed, limits) catch _ { return true }
+  if not losses.dimensions.is_empty() { return true }
+
+  faces = faces_of(study, joint)
+  longer = faces_of(changed, joint)
+  spec marked = study.links
+  spec added = changed.links
+  prove longer.wall == faces.wall and longer.parts == faces.parts + 1
+  prove every link in marked { faces.outdated(link) is none }
+  proof just_the_first_stay(
+    marked,
+    marked.size,
+    link => faces.link_after(:add(place), link, marked),
+  )
+  prove added.size == marked.size + 2
+  prove every i, link in marked { faces.link_after(:add(place), link, marked) == added[i] }
+  prove added.has(Link { span: longer.at_place(place), tie: :touch })
+
+  _ = remove_part(edit changed, joint, place) catch _ { return false }
+  prove every i, link in marked { longer.link_after(:remove(place), added[i], added) == link } by {
+    a_mark_comes_back(link, added[i], place, faces, longer, marked, added)
+  }
+
+  proof just_the_first_stay(
+    added,
+    marked.size,
+    link => longer.link_after(:remove(place), link, added),
+  )
+  prove changed.links == study.links
+  proof {
+    if study.gap is some(gap) { a_gap_comes_back(gap.span, place, faces, longer) }
+  }
+
+  prove changed.gap == study.gap
+  prove joint.row_in(changed).parts == joint.row_in(study).parts
+
+  changed.links == study.links
+    and changed.gap == study.gap
+    and changed.notes == study.notes
+    and joint.row_in(changed) == joint.row_in(study)
+}
+
+proof fn a_gap_comes_back(span: Span, place: Size, faces: RowFaces, longer: RowFaces) {
+  require place <= faces.parts and longer.wall == faces.wall and longer.parts == faces.parts + 1
+  claim if faces.gap_after(:add(place), span) returns carried {
+    carried is some(moved)
+      and if longer.gap_after(:remove(place), moved) returns back { back == span }
+  }
+}
+
+proof fn a_mark_comes_back(
+  link: Link,
+  moved: Link,
+  place: Size,
+  faces: RowFaces,
+  longer: RowFaces,
+  marked: [Link],
+  added: [Link],
+) {
+  require place <= faces.parts and longer.wall == faces.wall and longer.parts == faces.parts + 1
+  require added.has(Link { span: longer.at_place(place), tie: :touch })
+  require faces.link_after(:add(place), link, marked) == moved
+  claim if longer.link_after(:remove(place), moved, added) returns back { back == link }
+
+  a_gap_comes_back(link.span, place, faces, longer)
+}
+
+proof fn just_the_first_stay(marked: [Link], count: Int, carry: fn(Link) -> Link?) {
+  require 0 <= count <= marked.size
+  require every i, link in marked { (carry(link) is not none) == (i < count) }
+  claim marked.filter_map(carry).size == count
+  claim every i in 0..count { carry(marked[i]) == marked.filter_map(carry)[i] }
+
+  if marked.size > 0 {
+    just_the_first_stay(marked[..marked.size - 1], min(count, marked.size - 1), carry)
+  }
+}
