@@ -4,6 +4,7 @@ import ../row_model { Loose, Told }
 import ../samples/samples { Sample }
 import ./drafting
 import ./fit { Wanted }
+import ./links { Span }
 
 const shim = Limits { size: 200, over: 20, under: 20 }
 
@@ -108,6 +109,37 @@ test "moving a part leaves the figures for a gap at a place, unless a dimension 
   }
 
   expect answered >= 100
+}
+
+// Each part has no dimension, one or two, and each place is touching or not.
+test "that's so however a row of three is marked, and whichever place is the gap" {
+  joint = samples.joint(:gripper)
+  faces = RowFaces { wall: joint.wall, parts: 3 }
+  var answered = 0
+  for code in 0..16 * 27 * 3 * 4 {
+    var study = Study {}
+    study.pick_gap(faces.at_place(code % 4))
+    for place in 0..4 {
+      if (code >> (2 + place)) % 2 == 1 { study.toggle_touch(faces.at_place(place)) }
+    }
+
+    slot = Span { left: joint.wall, right: joint.far_wall(joint.row) }
+    for i, span in [faces.across_part(0), faces.across_part(1), faces.across_part(2), slot] {
+      for _ in 0..code / 64 / 3.pow(i) % 3 {
+        study.add_dimension(span, "", Limits { size: 1_000 << i, over: 1 << i, under: 16 << i })
+      }
+    }
+
+    for at in 0..2 {
+      var moved = copy study
+      expect move_part(edit moved, joint, at, :right).dimensions.is_empty()
+      expect figures(moved) == figures(study)
+    }
+
+    answered += Int(figures(study) is not none)
+  }
+
+  expect answered == 4
 }
 
 test "adding a part and removing it restores everything, unless a dimension is reported" {
