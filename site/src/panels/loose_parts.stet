@@ -17,11 +17,10 @@ pub view LooseParts() {
       <p>"From {left.name} to {right.name}"</p>
     </hgroup>
     <ol>
-      for at, part in bench.row.parts key at {
+      for place in 0..=bench.row.parts.size {
         <li>
-          <AddButton place={at}/>
-          <PartCard at={at} part={part}/>
-          if at == bench.row.parts.size - 1 { <AddButton place={at + 1}/> }
+          <AddButton place={place}/>
+          if bench.row.parts.get(place) is some(part) { <PartCard at={place} part={part}/> }
         </li>
       }
     </ol>

@@ -260,3 +260,31 @@ test "saving a part as it was isn't a step" {
   tab.click("Save")
   expect tab.count(css("dialog")) == 0 and tab.is_disabled("Undo")
 }
+
+test "what's half done is dropped when another tab shortens the row" {
+  (tab, other) = (open_tab("/"), open_tab("/"))
+  press(
+    tab,
+    each(
+      "Rename or switch Right washer",
+      "Add a part between Right washer and Right cheek, boss",
+      "Change D",
+      "Right cheek, outside",
+    ),
+  )
+  expect tab.count(css("dialog, .held")) == 1
+  remove_part(other, "Forearm")
+  expect tab.count(css("dialog, .held")) == 0 and row_names(tab) == ["Left washer", "Right washer"]
+}
+
+test "a part can be added by the keys alone, and the focus comes back to its place" {
+  (left, right) = each(("Left washer", "Forearm"), ("Right washer", "Right cheek, boss"))
+  tab = open_tab("/")
+  tab.press_in(role(:button, "Add a part between {left} and {right}"), "enter")
+  expect tab.is_focused("Name")
+  tab.type("Name", "Shim")
+  fill_limits(tab, "0.20", "0.02", "0.02")
+  tab.press("enter")
+  expect extremes(tab) == with_shim
+  expect tab.is_focused(role(:button, "Add a part between {left} and Shim"))
+}
