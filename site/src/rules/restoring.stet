@@ -88,7 +88,7 @@ proof fn a_mark_comes_back(
   a_gap_comes_back(link.span, place, faces, longer)
 }
 
-proof fn just_the_first_stay(marked: [Link], count: Int, carry: fn(Link) -> Link?) {
+pub proof fn just_the_first_stay(marked: [Link], count: Int, carry: fn(Link) -> Link?) {
   require 0 <= count <= marked.size
   require every i, link in marked { (carry(link) is not none) == (i < count) }
   claim marked.filter_map(carry).size == count

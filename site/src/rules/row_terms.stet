@@ -79,7 +79,7 @@ pub spec fn is_at(span: Span, place: Int, joint: Joint) -> Bool {
   span.left == joint.wall + 2 * place and span.right == span.left + 1
 }
 
-spec fn is_a_place(span: Span, study: Study, joint: Joint) -> Bool {
+pub spec fn is_a_place(span: Span, study: Study, joint: Joint) -> Bool {
   place = (span.left - joint.wall) / 2
   0 <= place <= parts_in(study, joint).size and is_at(span, place, joint)
 }
