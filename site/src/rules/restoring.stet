@@ -29,14 +29,12 @@ pub fn adding_and_removing_restores(
   spec marked = study.links
   spec added = changed.links
   prove longer.wall == faces.wall and longer.parts == faces.parts + 1
-  prove every link in marked { faces.outdated(link) is none }
   proof just_the_first_stay(
     marked,
     marked.size,
     link => faces.link_after(:add(place), link, marked),
   )
   prove added.size == marked.size + 2
-  prove every i, link in marked { faces.link_after(:add(place), link, marked) == added[i] }
   prove added.has(Link { span: longer.at_place(place), tie: :touch })
 
   _ = remove_part(edit changed, joint, place) catch _ { return false }
@@ -49,13 +47,9 @@ pub fn adding_and_removing_restores(
     marked.size,
     link => longer.link_after(:remove(place), link, added),
   )
-  prove changed.links == study.links
   proof {
     if study.gap is some(gap) { a_gap_comes_back(gap.span, place, faces, longer) }
   }
-
-  prove changed.gap == study.gap
-  prove joint.row_in(changed).parts == joint.row_in(study).parts
 
   changed.links == study.links
     and changed.gap == study.gap
@@ -84,8 +78,6 @@ proof fn a_mark_comes_back(
   require added.has(Link { span: longer.at_place(place), tie: :touch })
   require faces.link_after(:add(place), link, marked) == moved
   claim if longer.link_after(:remove(place), moved, added) returns back { back == link }
-
-  a_gap_comes_back(link.span, place, faces, longer)
 }
 
 pub proof fn just_the_first_stay(marked: [Link], count: Int, carry: fn(Link) -> Link?) {

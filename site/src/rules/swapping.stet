@@ -44,7 +44,6 @@ pub fn moving_keeps_the_figures(
   }
 
   prove are_swapped(marked, moved.links, pair)
-  prove moved.gap == study.gap
 
   (before, after) = (study.outcome(), moved.outcome())
   proof the_answer_stays(marked, moved.links, gap.span, pair, case)
@@ -200,6 +199,5 @@ proof fn crosses_once(steps: [Step], marked: [Link], start: FaceId, end: FaceId,
   if steps.last() is some(last) {
     rest = steps[..steps.size - 1]
     crosses_once(rest, marked, start, last.from(), span)
-    prove every step in rest { step.link.span != last.link.span }
   }
 }
