@@ -95,6 +95,8 @@ or the sides of the gripper's slot. A place is where two neighbours in it meet, 
   could be entered, as across the clearance of an overfull row, its size starts blank.
 - Marks that were saved or linked with no row open on the sample's parts. Those with a row that couldn't
   have been made on the page are damaged.
+- What the page says about a change to the row stays under the parts until the next such change, Undo,
+  Escape, or the choice of a tool, a joint, a gap or a form.
 
 These always hold:
 
@@ -146,6 +148,19 @@ return. They all stop at the values that the views are given, and say nothing of
   shape, between two faces that have an answer. Each reason is reported just when some reprint was left
   out for it (reprints.stet, harms.stet). That says nothing of faces with no answer, or of a gap that
   becomes too loose. The offers' order, and showing the first three, are only tested.
+- **Changing the row.** A change is refused just for a full row, the last part, a wall or a bad name, and
+  then changes nothing. Otherwise the parts end up in the order that was asked for. Each dimension that
+  stays has its faces, letter, name and limits. Those that go are the removed part's own, and those from
+  a part in the row to another, and just the latter are reported. A new part gets its dimension and the
+  first letter that was free. A gap that stays keeps its range, and one that goes wasn't at a place and
+  is reported. Renaming or switching changes no mark (rearranging.stet).
+- **Places.** These are for marks in which the row touches only at its places. The touch and the gap at
+  each place follow the rules above (rearranging.stet). If no dimension is reported, a move leaves a gap
+  at a place with the same three figures, or still with none (swapping.stet), and adding a part and
+  removing it restores the marks, the gap and the row exactly (restoring.stet).
+- Those two take each part's faces to follow the left wall in order. That the drawing numbers them so,
+  and lets them touch only at places, is only tested. So are just when a distance is dropped, the touches
+  between fixed parts, where the clearance goes, and that a changed row will load again.
 - **Layout.** Faces are numbered from left to right as they're drawn (section.stet). The order of two
   that meet is only tested. Two stretches that overlap never get the same lane
   (site/src/drawing/lanes.stet).
@@ -154,14 +169,15 @@ return. They all stop at the values that the views are given, and say nothing of
 
 Marks from storage or from a link are checked against their drawing before they're shown. That check
 is proved to pass just the marks that are on faces which allow them, with no number or touch repeated.
+Their row is checked first, and that check is only tested (saved_rows.tests).
 
 ## What's only tested
 
 All that the page shows and does is only tested, including that each view and button hands the right
-values to the proved code. So are the three sample drawings, which faces can touch, turning
-a number into a letter, the verdicts' words, the colors, the guess at what's missing from a broken
-chain, the chart's scale, the magnified picture, the printout, saving, the notice about unreadable
-marks, clearing the marks, undo and links.
+values to the proved code. So are the three sample drawings, drawing a changed row, which faces can
+touch, turning a number into a letter, the verdicts' words, the colors, the guess at what's missing from
+a broken chain, the chart's scale, the magnified picture, the printout, saving, the notice about
+unreadable marks, clearing the marks, undo and links.
 
 - model.tests is a plain model that shares none of the page's searching, sums or formatting. The
   figures, arrowheads and roles of the drawn marks are read back and compared with it, as are the
@@ -169,6 +185,10 @@ marks, clearing the marks, undo and links.
   (marks.tests), and after each change in twelve fixed runs of shuffled edits (edits.tests).
 - The model tries each reprint out on every pair of faces. The offers, and the reasons for leaving any
   out, are also compared with it on 900 drawn markings (rules/reprints.tests).
+- row_model.tests is a plain model of changing a row, which knows faces only by name. It's compared with
+  9,000 changes to drawn markings (rules/rearranging.tests), and with the page (row_edits.tests).
+- Rows of eight parts are opened in Chromium, where each face and ring is pressed and the labels are
+  measured (full_rows.tests). A name's width is estimated, so an unusual font could run over its part.
 - The printout's tests press Print in Chromium, and compare each joint's sheet with the model. They
   don't see the browser's dialog, or how the sheet is split into pages (panels/sheet.tests).
 - Two tabs take turns to change, undo and redo, against a plain record of each joint's past
@@ -182,8 +202,11 @@ marks, clearing the marks, undo and links.
 
 In site/src, rules/ has the types and the sums, samples/ the three joints, drawing/ the SVG and
 panels/ the rest of the page. bench.stet and tools.stet hold the state. Saved marks and links name
-faces by their order, so a sample's faces mustn't be reordered.
+faces by their order, so a sample's faces mustn't be reordered. A change to the row renumbers them, in
+rules/shifts.stet.
 
 It uses Stet's look, data_table, zoomable, undo, icons, dialog, menus, shortcuts, tabs, toasts and
 tooltips. It leaves out panes, since the drawing and the answer stack on a narrow screen and there's
-nothing to resize, and combobox, since faces are picked on the drawing.
+nothing to resize, and combobox, since faces are picked on the drawing. The row is a plain list with
+buttons, and not sortable, since a part moves past one neighbour at a time, each move can remove marks,
+and there's a button at each place between the parts.

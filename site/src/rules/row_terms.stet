@@ -113,7 +113,8 @@ pub spec fn is_free_name(name: Str, joint: Joint, others: [LoosePart]) -> Bool {
     and every part in others { not part.name.equals_no_case_ascii(name) }
 }
 
-// A part in the row touches nothing but at a place. That's so of all marks that would load.
+// A part in the row touches nothing but at a place. drafting.tests checks that the drawing
+// allows no other touch.
 pub spec fn touches_only_at_places(study: Study, joint: Joint) -> Bool {
   every link in study.links {
     link.tie != :touch
