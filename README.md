@@ -25,9 +25,10 @@ Under the drawing is the joint's **row** of loose parts. Press a plus to add one
 part has buttons to move it, to rename it or switch it between printed and bought, and to remove it.
 
 The page then gives the extremes, highlights the biggest contributors, and offers reprints that would
-put the gap right. **Tightest** and **Loosest** push the drawing to each extreme, with the errors
-magnified. **Print** gives a marked drawing with limits to measure against, and **Copy link** shares
-the marks. They're also saved in the browser, and Ctrl+Z undoes a change.
+put the gap right, in whole layers if you choose a **Layer height**. **Tightest** and **Loosest** push
+the drawing to each extreme, with the errors magnified. **Print** gives a marked drawing with limits to
+measure against, and **Copy link** shares the marks. They're also saved in the browser, and Ctrl+Z
+undoes a change.
 
 ## Its rules
 
@@ -68,6 +69,26 @@ the marks. They're also saved in the browser, and Ctrl+Z undoes a change.
   says so until it's dismissed or the page is left, and isn't printed. The old text is kept in the
   browser, and the next save copies it to "studies.unread". A tab that's already open keeps its marks.
 - A crash of the browser can lose the latest changes, up to a minute of them.
+
+### Layers
+
+The layer height is Any size, or 0.10, 0.15, 0.20 or 0.30 mm. It can be chosen whenever the page says to
+open or close the gap, even if there's no offer. At Any size, each offer moves the gap by just that amount.
+
+- With a height chosen, an offer is the closest size to that one that's a whole number of layers **and
+  still puts the gap right**. Any smaller change falls short, so that's always on the side away from the
+  part's present size, in a tie too. At 0.15 the elbow's C is 3.60, since the nearer 3.75 is too tight.
+- If no whole number of layers would do, that reprint is left out, and the page gives that as the reason.
+  The checks for a bind and a spoiled shape are made on the size in layers.
+- An offer gives its number of layers. Pressing it sets the size that it shows, and keeps the part's over
+  and under. The heading keeps its exact amount, the offers keep their order, and typing is never rounded.
+- One height serves all three joints and every tab, and the browser remembers it. It isn't in links, on
+  the printout or in Undo, and starting over keeps it. If it can't be read, it's Any size, with no notice.
+
+These always hold:
+
+- Any offer puts the picked gap right, and with a height chosen its size is a whole number of layers.
+- Choosing a height changes no mark, figure or verdict.
 
 ### The row
 
