@@ -149,25 +149,56 @@ pub fn Model.move(self) -> Int? {
   if too_tight_by > 0 { too_tight_by } else { none }
 }
 
-// A new size for one dimension, and the harm that it would do.
-pub data Reprint { letter: Text, size: Int, binds: Bool, spoils: Bool }
+// A new size for one dimension, and the harm that it would do. It misses if no whole number of
+// layers would put the gap right.
+pub data Reprint {
+  letter: Text,
+  size: Int,
+  misses: Bool = false,
+  binds: Bool = false,
+  spoils: Bool = false,
+}
 
-pub fn Reprint.is_harmless(self) -> Bool { not @binds and not @spoils }
+pub fn Reprint.is_offered(self) -> Bool { not @misses and not @binds and not @spoils }
 
-// Each one is tried out, by working the whole joint out again with its new size.
-pub fn Model.reprints(self) -> List<Reprint> {
+fn Model.resized(self, at: Int, sizes: Sizes) -> Model {
+  var after = copy self
+  after.marks[at].sizes = sizes
+  after
+}
+
+fn Model.is_in_range(self) -> Bool {
+  sums = totals(@terms())
+  sums[0] >= @least and sums[2] <= (@most else sums[2])
+}
+
+// Tries the whole numbers of layers on both sides of the exact size, closest first. Of two that are
+// equally close, the one that's further from the present size comes first.
+fn Model.size_in_layers(self, at: Int, sizes: Sizes, exact: Int, layer: Int) -> Int? {
+  [-2, -1, 0, 1, 2, 3]
+    .map(more => (exact / layer + more) * layer)
+    .sorted_by(size => ((size - exact).abs(), -(size - sizes.size).abs()))
+    .first_where(
+      size => sizes.under < size <= 10_000_000
+        and @resized(at, Sizes { ..sizes, size }).is_in_range()
+    )
+}
+
+// Each one is tried out, by working the whole joint out again with its new size. `layer` is the
+// layer height in microns, if one is chosen.
+pub fn Model.reprints(self, layer: Int? = none) -> List<Reprint> {
   by = @move() else return []
   widest_first(@terms()).filter_map(term => {
     at = @marks.find_where(mark => mark.letter == term.letter) else panic("a term is a mark")
     sizes = @marks[at].sizes else panic("a term has sizes")
-    size = sizes.size + if term.opens { by } else { -by }
+    exact = sizes.size + if term.opens { by } else { -by }
     part = @faces[@marks[at].left].part
     if part != @faces[@marks[at].right].part or not @is_printed[part] { return none }
-    if size <= sizes.under or size > 10_000_000 { return none }
+    if exact <= sizes.under or exact > 10_000_000 { return none }
 
-    var after = copy self
-    after.marks[at].sizes = Sizes { ..sizes, size }
-    drops = drops_between(self, after)
+    found = if layer is some(height) { @size_in_layers(at, sizes, exact, height) } else { exact }
+    size = found else return Reprint { letter: term.letter, size: exact, misses: true }
+    drops = drops_between(self, @resized(at, Sizes { ..sizes, size }))
     Reprint {
       letter: term.letter,
       size,

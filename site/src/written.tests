@@ -164,7 +164,7 @@ pub const about_shape = "Reprints that could spoil a part's shape are left out."
 
 fn expect_offers(tab: BrowserTab, joint: Model) {
   reprints = joint.reprints()
-  harmless = reprints.filter(it => it.is_harmless())
+  harmless = reprints.filter(it => it.is_offered())
   shown = harmless[..min(harmless.size, 3)]
   expect tab.texts(css(".offer .letter")) == shown.map(it => it.letter)
   expect tab.texts(css(".offer b")) == shown.map(it => mm(it.size))

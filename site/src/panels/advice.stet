@@ -20,8 +20,8 @@ pub view Advice(stack: Stack, gap: Gap) {
 }
 
 view Resizing(gap: Gap, by: Int) {
-  Reprints { offers, others_could_bind, others_could_spoil } =
-    reprints.find(bench.study, bench.section)
+  Reprints { offers, others_could_bind, others_could_spoil, .. } =
+    reprints.find(bench.study, bench.section, :any_size)
 
   <section class="advice">
     <h3>

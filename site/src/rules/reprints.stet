@@ -1,13 +1,14 @@
 // The new sizes that would put a gap right, each of which means printing one part again.
 import ./chain { Step }
-import ./fit
+import ./fit { Wanted }
 import ./harms { Check, binds_more, spoils_a_shape }
+import ./layers { LayerHeight }
 import ./links { Dimension, Link, Span }
 import ./resizing
 import ./roles
 import ./section { Section }
 import ./shares
-import ./stack { solve }
+import ./stack { Stack, solve }
 import ./study { Study }
 
 pub data Offer { step: Step, was: Int, resized: Dimension }
@@ -16,36 +17,65 @@ fn Offer.growth(self) -> Int { @resized.limits.size - @was }
 fn Offer.is_forbidden_by(self, check: Check) -> Bool { check.forbids(@step.link, @growth()) }
 
 // The reprints that do no harm, and why any others were left out.
-pub data Reprints { offers: List<Offer>, others_could_bind: Bool, others_could_spoil: Bool }
+pub data Reprints {
+  offers: List<Offer>,
+  others_miss_in_layers: Bool,
+  others_could_bind: Bool,
+  others_could_spoil: Bool,
+}
 
-pub fn find(study: Study, section: Section) -> Reprints {
+pub fn find(study: Study, section: Section, height: LayerHeight) -> Reprints {
   // Those that remain keep their order and their sizes. left_out_just_for_harm says which they are.
-  claim result.offers == candidates(study, section).filter(it => result.offers.has(it))
+  claim result.offers == candidates(study, section, height).filter(it => result.offers.has(it))
 
-  all = candidates(study, section)
+  all = candidates(study, section, height)
   fits = Check(:bind, study.links, section)
   shapes = Check(:spoiled_shape, study.links, section)
   Reprints {
     offers: all.filter(it => not it.is_forbidden_by(fits) and not it.is_forbidden_by(shapes)),
+    others_miss_in_layers: height != :any_size
+      and candidates(study, section, :any_size)
+        .any(exact => not all.any(it => it.step == exact.step)),
     others_could_bind: all.any(it => it.is_forbidden_by(fits)),
     others_could_spoil: all.any(it => it.is_forbidden_by(shapes)),
   }
 }
 
 // Every reprint that would put the picked gap right, with the widest limits first.
-fn candidates(study: Study, section: Section) -> List<Offer> {
+fn candidates(study: Study, section: Section, height: LayerHeight) -> List<Offer> {
   claim every offer: Offer {
     result.has(offer)
       == (study.gap is some(gap)
         and study.outcome() is some(:solved(stack))
         and fit.remedy(stack.tightest, stack.loosest, gap.wanted) is :move_gap(by)
-        and any step in stack.steps { offer_for(step, by, section) == offer })
+        and any step in stack.steps {
+          offer_in_layers(step, by, stack, gap.wanted, section, height) == offer
+        })
   }
 
   gap = study.gap else return []
   some(:solved(stack)) = study.outcome() else return []
   :move_gap(by) = fit.remedy(stack.tightest, stack.loosest, gap.wanted) else return []
-  shares.ranked(stack).filter_map(step => offer_for(step, by, section))
+  shares.ranked(stack)
+    .filter_map(step => offer_in_layers(step, by, stack, gap.wanted, section, height))
+}
+
+// `by` is the smallest move that puts the gap right, so a size that's rounded back toward the
+// present one would fall short, however close it is. One that's rounded onward can go too far.
+fn offer_in_layers(
+  step: Step,
+  by: Int,
+  stack: Stack,
+  wanted: Wanted,
+  section: Section,
+  height: LayerHeight,
+) -> Offer? {
+  exact = try offer_for(step, by, section)
+  size = exact.resized.limits.size
+  rounded = if size > exact.was { height.round_up(size) } else { height.round_down(size) }
+  move = if step.is_rightward { rounded - exact.was } else { exact.was - rounded }
+  if fit.judge(stack.tightest + move, stack.loosest + move, wanted) != :fits { return none }
+  offer_for(step, move, section)
 }
 
 // Only a dimension of a single printed part is the maker's to change.
@@ -77,7 +107,12 @@ spec fn is_on_one_printed_part(span: Span, section: Section) -> Bool {
 
 // Whichever offer is taken, the gap still has its answer, and then it fits. Nothing calls this,
 // which is here to be proved.
-pub fn any_offer_makes_it_fit(study: Study, section: Section, position: Size) -> Bool {
+pub fn any_offer_makes_it_fit(
+  study: Study,
+  section: Section,
+  height: LayerHeight,
+  position: Size,
+) -> Bool {
   require study.suits(section)
   claim result
 
@@ -85,12 +120,12 @@ pub fn any_offer_makes_it_fit(study: Study, section: Section, position: Size) ->
   some(:solved(before)) = study.outcome() else return true
   :move_gap(by) = fit.remedy(before.tightest, before.loosest, gap.wanted) else return true
   step = before.steps.get(position) else return true
-  offer = offer_for(step, by, section) else return true
+  offer = offer_in_layers(step, by, before, gap.wanted, section, height) else return true
 
   var changed = copy study
   changed.change_dimension(offer.resized)
   outcome = changed.outcome()
-  spec growth = if step.is_rightward { by } else { -by }
+  spec growth = offer.growth()
   prove study.links[step.at] == step.link
 
   // No other dimension has this letter, so it's the only one that has changed.
@@ -105,51 +140,62 @@ pub fn any_offer_makes_it_fit(study: Study, section: Section, position: Size) ->
 }
 
 // A reprint is left out just when taking it would do harm, and then the reason is given.
-pub proof fn left_out_just_for_harm(offer: Offer, study: Study, section: Section) {
-  require study.suits(section) and candidates(study, section).has(offer)
-  claim if find(study, section) returns found {
+pub proof fn left_out_just_for_harm(
+  offer: Offer,
+  study: Study,
+  section: Section,
+  height: LayerHeight,
+) {
+  require study.suits(section) and candidates(study, section, height).has(offer)
+  claim if find(study, section, height) returns found {
     found.offers.has(offer)
       == (not binds(offer, study, section) and not spoils(offer, study, section))
   }
 
-  claim if find(study, section) returns found and binds(offer, study, section) {
+  claim if find(study, section, height) returns found and binds(offer, study, section) {
     found.others_could_bind
   }
 
-  claim if find(study, section) returns found and spoils(offer, study, section) {
+  claim if find(study, section, height) returns found and spoils(offer, study, section) {
     found.others_could_spoil
   }
 
-  the_checks_are_right(offer, study, section)
+  the_checks_are_right(offer, study, section, height)
 }
 
-pub proof fn no_reason_is_given_falsely(study: Study, section: Section) {
+pub proof fn no_reason_is_given_falsely(study: Study, section: Section, height: LayerHeight) {
   require study.suits(section)
-  claim if find(study, section) returns found and found.others_could_bind {
-    any offer in candidates(study, section) { binds(offer, study, section) }
+  claim if find(study, section, height) returns found and found.others_could_bind {
+    any offer in candidates(study, section, height) { binds(offer, study, section) }
   }
 
-  claim if find(study, section) returns found and found.others_could_spoil {
-    any offer in candidates(study, section) { spoils(offer, study, section) }
+  claim if find(study, section, height) returns found and found.others_could_spoil {
+    any offer in candidates(study, section, height) { spoils(offer, study, section) }
   }
 
-  if find(study, section) returns _ {
-    all = candidates(study, section)
+  if find(study, section, height) returns _ {
+    all = candidates(study, section, height)
     fits = Check(:bind, study.links, section)
     shapes = Check(:spoiled_shape, study.links, section)
     if all.first_where(it => it.is_forbidden_by(fits)) is some(offer) {
-      the_checks_are_right(offer, study, section)
+      the_checks_are_right(offer, study, section, height)
     }
 
     if all.first_where(it => it.is_forbidden_by(shapes)) is some(offer) {
-      the_checks_are_right(offer, study, section)
+      the_checks_are_right(offer, study, section, height)
     }
   }
 }
 
 // Nobody prints an offered part and finds that faces which were clear of each other now bind.
-pub proof fn a_good_fit_stays_good(offer: Offer, span: Span, study: Study, section: Section) {
-  require study.suits(section) and find(study, section).offers.has(offer)
+pub proof fn a_good_fit_stays_good(
+  offer: Offer,
+  span: Span,
+  study: Study,
+  section: Section,
+  height: LayerHeight,
+) {
+  require study.suits(section) and find(study, section, height).offers.has(offer)
   require span.right < section.faces.size and section.can_touch(span)
   claim if solve(study.links, span) returns :solved(was)
       and was.tightest >= 0
@@ -157,8 +203,8 @@ pub proof fn a_good_fit_stays_good(offer: Offer, span: Span, study: Study, secti
     outcome is :solved(now) and now.tightest >= 0
   }
 
-  only_its_size_changes(offer, study, section)
-  left_out_just_for_harm(offer, study, section)
+  only_its_size_changes(offer, study, section, height)
+  left_out_just_for_harm(offer, study, section, height)
   resizing.the_gap_moves_as_the_role_says(
     study.links,
     marks_after(offer, study),
@@ -184,8 +230,8 @@ spec fn marks_after(offer: Offer, study: Study) -> List<Link> {
   changed.links
 }
 
-proof fn the_checks_are_right(offer: Offer, study: Study, section: Section) {
-  require study.suits(section) and candidates(study, section).has(offer)
+proof fn the_checks_are_right(offer: Offer, study: Study, section: Section, height: LayerHeight) {
+  require study.suits(section) and candidates(study, section, height).has(offer)
   claim if Check(:bind, study.links, section) returns fits {
     offer.is_forbidden_by(fits) == binds(offer, study, section)
   }
@@ -194,14 +240,14 @@ proof fn the_checks_are_right(offer: Offer, study: Study, section: Section) {
     offer.is_forbidden_by(shapes) == spoils(offer, study, section)
   }
 
-  only_its_size_changes(offer, study, section)
+  only_its_size_changes(offer, study, section, height)
   (after, at) = (marks_after(offer, study), offer.step.at)
   harms.forbids_just_what_harms(:bind, study.links, after, at, offer.growth(), section)
   harms.forbids_just_what_harms(:spoiled_shape, study.links, after, at, offer.growth(), section)
 }
 
-proof fn only_its_size_changes(offer: Offer, study: Study, section: Section) {
-  require study.suits(section) and candidates(study, section).has(offer)
+proof fn only_its_size_changes(offer: Offer, study: Study, section: Section, height: LayerHeight) {
+  require study.suits(section) and candidates(study, section, height).has(offer)
   claim study.links.get(offer.step.at) == offer.step.link
   claim resizing.has_grown(study.links, marks_after(offer, study), offer.step.at, offer.growth())
 
