@@ -1,8 +1,10 @@
 // Says what would put a gap right, and offers to do it.
+import storage
 import ../bench
 import ../rules/fit
+import ../rules/layers { LayerHeight }
 import ../rules/length { show }
-import ../rules/reprints { Reprints }
+import ../rules/reprints { Offer, Reprints }
 import ../rules/roles { role_in_chain }
 import ../rules/shares
 import ../rules/stack { Stack }
@@ -10,6 +12,9 @@ import ../rules/study { Gap }
 import ./letter { Letter }
 
 const most_offers = 3
+
+// This belongs to the printer, so it's kept apart from the marks, their history and their links.
+live layer_height = storage.slot("layer-height", LayerHeight.any_size)
 
 pub view Advice(stack: Stack, gap: Gap) {
   match fit.remedy(stack.tightest, stack.loosest, gap.wanted) {
@@ -20,31 +25,28 @@ pub view Advice(stack: Stack, gap: Gap) {
 }
 
 view Resizing(gap: Gap, by: Int) {
-  Reprints { offers, others_could_bind, others_could_spoil, .. } =
-    reprints.find(bench.study, bench.section, :any_size)
+  height = @layer_height.value
+  Reprints { offers, others_miss_in_layers, others_could_bind, others_could_spoil } =
+    reprints.find(bench.study, bench.section, height)
 
   <section class="advice">
     <h3>
       if by > 0 { "Open the gap by {show(by)} mm" } else { "Close the gap by {show(-by)} mm" }
     </h3>
+    <LayerChoice/>
     if not offers.is_empty() {
       <p>"Any one of these reprints would do it."</p>
       if not bench.section.can_touch(gap.span) {
         <p>"These only put this distance right. Check the joint's fit before you reprint."</p>
       }
-    } else if not others_could_bind and not others_could_spoil {
+    } else if not others_miss_in_layers and not others_could_bind and not others_could_spoil {
       <p>"No one printed part in the chain can take all of that, so look at the others."</p>
     }
     for offer in offers[..min(offers.size, most_offers)] key offer.step.at {
-      <button
-        class="offer"
-        aria-label="Make {offer.resized.letter()} {show(offer.resized.limits.size)} mm"
-        on.click={bench.change(study => study.change_dimension(offer.resized))}
-      >
-        <Letter dimension={offer.resized} role={role_in_chain(offer.step)}/>
-        <span class="name">{offer.resized.name}</span>
-        <span>"{show(offer.was)} → " <b>{show(offer.resized.limits.size)}</b></span>
-      </button>
+      <OfferButton offer={offer} height={height}/>
+    }
+    if others_miss_in_layers {
+      <p>"Reprints that can't do it in whole layers of {height.label()} are left out."</p>
     }
     if others_could_bind {
       <p>"Reprints that could make the joint bind, or bind more, are left out."</p>
@@ -53,6 +55,34 @@ view Resizing(gap: Gap, by: Int) {
       <p>"Reprints that could spoil a part's shape are left out."</p>
     }
   </section>
+}
+
+view LayerChoice() {
+  <label class="layer-height">
+    "Layer height"
+    <select value={@layer_height.value} on.change={@layer_height.set(value)}>
+      for choice in LayerHeight.all {
+        <option value={choice.name}>{choice.label()}</option>
+      }
+    </select>
+  </label>
+}
+
+view OfferButton(offer: Offer, height: LayerHeight) {
+  size = offer.resized.limits.size
+  in_layers = height.layers_in(size).map(count => count.with_noun("layer"))
+  label = "Make {offer.resized.letter()} {show(size)} mm"
+
+  <button
+    class="offer"
+    aria-label={if in_layers is some(count) { "{label}, {count}" } else { label }}
+    on.click={bench.change(study => study.change_dimension(offer.resized))}
+  >
+    <Letter dimension={offer.resized} role={role_in_chain(offer.step)}/>
+    <span class="name">{offer.resized.name}</span>
+    <span>"{show(offer.was)} → " <b>{show(size)}</b></span>
+    if in_layers is some(count) { <small class="layers">{count}</small> }
+  </button>
 }
 
 view Tightening(stack: Stack, by: Int) {

@@ -1,0 +1,147 @@
+// Offers in whole layers, as the page shows them.
+import test_tabs { BrowserTab, css, open_tab, role }
+import ./steps {
+  add_part, copy_address, extremes, offers, pick_gap, press, remove_dimension, remove_part,
+  resize_hub, want,
+}
+import ./written { about_binding, about_distance, some_offers }
+
+with test_tabs
+
+const exact_offers: List<Text> = ["A 40.29", "B 28.21", "C 3.71"]
+const in_tenths: List<Text> = ["A 40.30", "B 28.20", "C 3.70"]
+const as_it_comes: List<Text> = ["−0.19 mm", "0.30 mm", "0.59 mm"]
+
+fn choose(tab: BrowserTab, height: Str) { tab.type("Layer height", height) }
+fn layers(tab: BrowserTab) -> List<Text> { tab.texts(css(".offer .layers")) }
+fn heading(tab: BrowserTab) -> Text { tab.texts(css(".advice h3")).join("") }
+fn sentences(tab: BrowserTab) -> List<Text> { tab.texts(css(".advice p")) }
+
+fn about_layers(height: Str) -> Text {
+  "Reprints that can't do it in whole layers of {height} are left out."
+}
+
+test "the elbow's offers come in whole layers, and taking one is a step for Undo" {
+  tab = open_tab("/")
+  expect tab.texts(css(".advice option"))
+    == ["Any size", "0.10 mm", "0.15 mm", "0.20 mm", "0.30 mm"]
+  expect tab.value("Layer height") == "any_size" and offers(tab) == exact_offers
+  choose(tab, "0.10 mm")
+  expect offers(tab) == in_tenths and layers(tab) == ["403 layers", "282 layers", "37 layers"]
+  expect heading(tab) == "Open the gap by 0.29 mm" and sentences(tab) == [some_offers]
+  expect extremes(tab) == as_it_comes and tab.is_disabled(role(:button, "Undo"))
+
+  press(tab, "Make B 28.20 mm, 282 layers")
+  expect tab.has_text(css(".board .label", showing: "28.20"), "28.20 +0.15/−0.05")
+  expect extremes(tab) == ["0.11 mm", "0.60 mm", "0.89 mm"]
+
+  press(tab, "Undo")
+  expect tab.has_text(css(".board .label", showing: "28.50"), "28.50 +0.15/−0.05")
+  expect tab.value("Layer height") == "microns_100" and tab.is_disabled(role(:button, "Undo"))
+  choose(tab, "Any size")
+  expect offers(tab) == exact_offers and layers(tab) == []
+}
+
+test "it's the new size that's in whole layers, and not the change" {
+  tab = open_tab("/")
+  resize_hub(tab, "28.40")
+  expect offers(tab) == ["A 40.19", "B 28.21", "C 3.81"]
+  choose(tab, "0.20 mm")
+  expect offers(tab) == ["A 40.20", "B 28.20", "C 3.80"]
+  expect layers(tab) == ["201 layers", "141 layers", "19 layers"]
+  press(tab, "Make C 3.80 mm, 19 layers")
+  expect extremes(tab) == ["0.11 mm", "0.60 mm", "0.89 mm"]
+}
+
+fn open_gripper_with_offers(tab: BrowserTab) {
+  tab.click("Gripper")
+  remove_dimension(tab, "E")
+  want(tab, "Smallest", "0.20")
+}
+
+test "the gripper's gap is opened or closed in whole layers" {
+  tab = open_tab("/")
+  open_gripper_with_offers(tab)
+  expect offers(tab) == ["A 26.06", "B 23.44"]
+  choose(tab, "0.15 mm")
+  expect offers(tab) == ["A 26.10", "B 23.40"] and layers(tab) == ["174 layers", "156 layers"]
+  choose(tab, "0.30 mm")
+  expect offers(tab) == ["A 26.10", "B 23.40"] and layers(tab) == ["87 layers", "78 layers"]
+  choose(tab, "0.10 mm")
+  want(tab, "Smallest", "0.00")
+  want(tab, "Largest", "0.70")
+  expect heading(tab) == "Close the gap by 0.06 mm" and offers(tab) == ["A 25.90", "B 23.60"]
+}
+
+test "a tie goes to the size that's further from the present one" {
+  tab = open_tab("/")
+  remove_part(tab, "Right washer")
+  add_part(tab, "Forearm and Right cheek, boss", "Spacer", "Printed", "1.30", "0.08")
+  want(tab, "Largest", "1.20")
+  expect offers(tab) == ["A 40.05", "B 28.45", "F 1.25"]
+  choose(tab, "0.10 mm")
+  expect offers(tab) == ["A 40.10", "B 28.40", "F 1.20"]
+  press(tab, "Make F 1.20 mm, 12 layers")
+  expect extremes(tab) == ["0.15 mm", "0.70 mm", "1.05 mm"]
+}
+
+test "a size that's already whole stays, and one that's typed isn't rounded" {
+  tab = open_tab("/")
+  want(tab, "Smallest", "0.11")
+  expect offers(tab) == in_tenths
+  choose(tab, "0.10 mm")
+  expect offers(tab) == in_tenths
+  resize_hub(tab, "28.123")
+  expect tab.has_text(css(".board .label", showing: "28.123"), "28.123 +0.15/−0.05")
+  expect extremes(tab) == ["0.187 mm", "0.677 mm", "0.967 mm"] and tab.is_visible("It fits")
+}
+
+test "a nearer size that would leave the gap too tight isn't offered" {
+  tab = open_tab("/")
+  choose(tab, "0.15 mm")
+
+  // C at 3.75 is nearer to 3.71, and would give 0.06 at the tightest.
+  expect offers(tab) == ["A 40.35", "B 28.20", "C 3.60"]
+  press(tab, "Make C 3.60 mm, 24 layers")
+  expect extremes(tab) == ["0.21 mm", "0.70 mm", "0.99 mm"] and tab.is_visible("It fits")
+}
+
+test "a reprint that no whole number of layers would suit is left out, and the page says so" {
+  tab = open_tab("/")
+  choose(tab, "0.30 mm")
+
+  // A at 40.20 is too tight, and at 40.50 too loose. That makes room for D.
+  expect offers(tab) == ["B 28.20", "C 3.60", "D 3.60"]
+  expect sentences(tab) == [some_offers, about_layers("0.30 mm")]
+
+  // B at 28.20 gives 0.89 at the loosest.
+  want(tab, "Largest", "0.89")
+  expect offers(tab) == ["B 28.20"]
+  want(tab, "Largest", "0.889")
+  expect offers(tab) == [] and sentences(tab) == [about_layers("0.30 mm")]
+  choose(tab, "Any size")
+  expect offers(tab) == exact_offers and sentences(tab) == [some_offers]
+}
+
+test "a reprint that would bind only once it's in whole layers is left out" {
+  tab = open_tab("/")
+  resize_hub(tab, "28.21")
+  pick_gap(tab, "Left cheek, boss", "Right cheek, boss")
+  want(tab, "Largest", "32.10")
+  expect offers(tab) == ["A 39.90", "C 4.10", "D 4.10"]
+
+  // The elbow has 0.10 to spare, and C or D at 4.20 would take 0.20.
+  choose(tab, "0.15 mm")
+  expect offers(tab) == ["A 39.90"]
+  expect sentences(tab) == [some_offers, about_distance, about_binding]
+}
+
+test "one layer is written in the singular" {
+  tab = open_tab("/")
+  resize_hub(tab, "31.60")
+  choose(tab, "0.30 mm")
+  want(tab, "Largest", "")
+  expect offers(tab)[2] == "C 0.60" and layers(tab)[2] == "2 layers"
+  resize_hub(tab, "31.70")
+  expect offers(tab)[2] == "C 0.30" and layers(tab)[2] == "1 layer"
+}
