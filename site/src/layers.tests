@@ -1,10 +1,13 @@
 // Offers in whole layers, as the page shows them.
 import test_tabs { BrowserTab, css, open_tab, role }
+import ./model { mm }
+import ./samples/samples { Sample }
+import ./session
 import ./steps {
   add_part, copy_address, extremes, offers, pick_gap, press, remove_dimension, remove_part,
   resize_hub, want,
 }
-import ./written { about_binding, about_distance, some_offers }
+import ./written { about_binding, about_distance, about_layers, expect_screen, some_offers }
 
 with test_tabs
 
@@ -16,10 +19,6 @@ fn choose(tab: BrowserTab, height: Str) { tab.type("Layer height", height) }
 fn layers(tab: BrowserTab) -> List<Text> { tab.texts(css(".offer .layers")) }
 fn heading(tab: BrowserTab) -> Text { tab.texts(css(".advice h3")).join("") }
 fn sentences(tab: BrowserTab) -> List<Text> { tab.texts(css(".advice p")) }
-
-fn about_layers(height: Str) -> Text {
-  "Reprints that can't do it in whole layers of {height} are left out."
-}
 
 test "the elbow's offers come in whole layers, and taking one is a step for Undo" {
   tab = open_tab("/")
@@ -144,4 +143,168 @@ test "one layer is written in the singular" {
   expect offers(tab)[2] == "C 0.60" and layers(tab)[2] == "2 layers"
   resize_hub(tab, "31.70")
   expect offers(tab)[2] == "C 0.30" and layers(tab)[2] == "1 layer"
+}
+
+test "choosing a height changes the offers, and no mark, figure or verdict" {
+  set_time_limit(2m)
+  var at = session.with_one_chain(each(Sample.elbow, :shoulder, :gripper))
+  totals = model.totals(at.joint.terms())
+  at.want(1_230, 1_230 + totals[2] - totals[0] + 120)
+  saved = at.tab.stored(:local, "studies")
+  for layer in [100, 150, 200, 300] {
+    choose(at.tab, "{mm(layer)} mm")
+    expect_screen(at.tab, at.joint, layer: layer)
+    expect at.tab.stored(:local, "studies") == saved
+  }
+
+  at.undo()
+  expect_screen(at.tab, at.joint, layer: 300)
+}
+
+test "choosing a height leaves a step that can be redone" {
+  tab = open_tab("/")
+  press(tab, "Make B 28.21 mm")
+  press(tab, "Undo")
+  choose(tab, "0.10 mm")
+  press(tab, "Redo")
+  expect extremes(tab) == ["0.10 mm", "0.59 mm", "0.88 mm"]
+}
+
+test "the height outlasts a reload and starting over, and serves every joint" {
+  tab = open_tab("/")
+  choose(tab, "0.10 mm")
+  tab.reload()
+  expect tab.value("Layer height") == "microns_100" and offers(tab) == in_tenths
+  for way in ["Clear all marks", "Restore the example"] {
+    tab.click("Start over")
+    tab.click(way)
+  }
+
+  expect tab.value("Layer height") == "microns_100" and offers(tab) == in_tenths
+  open_gripper_with_offers(tab)
+  expect tab.value("Layer height") == "microns_100" and offers(tab) == ["A 26.10", "B 23.40"]
+}
+
+test "a link neither carries the height nor changes it" {
+  sender = open_tab("/", browser: "sender")
+  address = copy_address(sender)
+  choose(sender, "0.10 mm")
+  expect copy_address(sender) == address
+
+  tab = open_tab(address)
+  expect tab.value("Layer height") == "any_size" and offers(tab) == exact_offers
+  choose(tab, "0.15 mm")
+  resize_hub(sender, "28.40")
+  tab.visit(copy_address(sender))
+  expect offers(tab) == ["A 40.20", "B 28.20", "C 3.75"]
+}
+
+test "the height isn't on the printout" {
+  tab = open_tab("/")
+  printed = printout(tab)
+  expect printed.contains("28.50")
+  choose(tab, "0.10 mm")
+  expect printout(tab) == printed
+}
+
+fn printout(tab: BrowserTab) -> Text {
+  tab.click("Print")
+  tab.set_printing(true)
+  printed = tab.screen()
+  tab.set_printing(false)
+  printed
+}
+
+// The page from before there were layers saved this, for an elbow whose hub is 28.40.
+const earlier_marks: Text =
+  `{"studies":[["elbow",{"links":[{"span":{"left":1,"right":2},"tie":"touch"},`
+    + `{"span":{"left":11,"right":12},"tie":"touch"},{"span":{"left":3,"right":4},"tie":"touch"},`
+    + `{"span":{"left":5,"right":6},"tie":"touch"},{"span":{"left":7,"right":8},"tie":"touch"},`
+    + `{"span":{"left":2,"right":11},"tie":{"dimension":{"number":0,"name":"Upper arm width",`
+    + `"limits":{"size":40000,"over":100,"under":200}}}},`
+    + `{"span":{"left":6,"right":7},"tie":{"dimension":{"number":1,"name":"Forearm hub",`
+    + `"limits":{"size":28400,"over":150,"under":50}}}},`
+    + `{"span":{"left":1,"right":3},"tie":{"dimension":{"number":2,"name":"Left boss",`
+    + `"limits":{"size":4000,"over":50,"under":50}}}},`
+    + `{"span":{"left":10,"right":12},"tie":{"dimension":{"number":3,"name":"Right boss",`
+    + `"limits":{"size":4000,"over":50,"under":50}}}},`
+    + `{"span":{"left":4,"right":5},"tie":{"dimension":{"number":4,"name":"Left washer",`
+    + `"limits":{"size":1600,"over":20,"under":20}}}},`
+    + `{"span":{"left":8,"right":9},"tie":{"dimension":{"number":5,"name":"Right washer",`
+    + `"limits":{"size":1600,"over":20,"under":20}}}},`
+    + `{"span":{"left":0,"right":1},"tie":{"dimension":{"number":6,"name":"Cheek thickness",`
+    + `"limits":{"size":8000,"over":300,"under":300}}}}],`
+    + `"gap":{"span":{"left":9,"right":10},"wanted":{"least":100,"most":1000}},"notes":""}]]}`
+
+test "saved marks open at Any size if there's no height, or it can't be read" {
+  tab = open_tab("/")
+  tab.store(:local, "studies", earlier_marks, is_heard: false)
+  if each(none, some(""), some("null"), some("100"), some(`"microns_250"`)) is some(text) {
+    tab.store(:local, "layer-height", text, is_heard: false)
+  }
+
+  tab.reload()
+  expect tab.value("Layer height") == "any_size"
+  expect offers(tab) == ["A 40.19", "B 28.21", "C 3.81"]
+  expect tab.count(css(".toast")) == 0
+  choose(tab, "0.10 mm")
+  tab.reload()
+  expect offers(tab) == ["A 40.20", "B 28.20", "C 3.80"]
+}
+
+test "the height is kept when the marks can't be read" {
+  tab = open_tab("/")
+  choose(tab, "0.10 mm")
+  tab.store(:local, "studies", "null", is_heard: false)
+  tab.reload()
+  expect tab.count(css(".toast")) == 1 and offers(tab) == in_tenths
+}
+
+test "a height can be chosen when the browser has no room to save it" {
+  tab = open_tab("/")
+  tab.set_storage_full(true)
+  choose(tab, "0.10 mm")
+  expect tab.value("Layer height") == "microns_100" and offers(tab) == in_tenths
+}
+
+test "two tabs share the height, and choosing it costs neither its Undo or its open form" {
+  (one, other) = (open_tab("/"), open_tab("/"))
+  resize_hub(one, "28.40")
+  press(one, "Change A")
+  choose(other, "0.20 mm")
+  expect one.count(css("dialog")) == 1
+  one.press("escape")
+  expect offers(one) == ["A 40.20", "B 28.20", "C 3.80"]
+  choose(one, "0.10 mm")
+  press(one, "Undo")
+  expect offers(one) == in_tenths and offers(other) == in_tenths
+}
+
+test "the keyboard steps through the heights, and Ctrl+Z still undoes from there" {
+  tab = open_tab("/")
+  tab.resize(1280, 900)
+  resize_hub(tab, "28.40")
+  tab.focus("Make A 40.19 mm")
+  tab.press("shift+tab")
+  for count in ["402 layers", "268 layers", "201 layers", "134 layers"] {
+    tab.press("down")
+    expect layers(tab)[0] == count and tab.is_focused("Layer height")
+  }
+
+  tab.press("ctrl+z")
+  expect extremes(tab) == as_it_comes and tab.value("Layer height") == "microns_300"
+}
+
+test "the longest offers fit a phone, and can be taken with a finger" {
+  tab = test_tabs.open_blank_tab()
+  tab.add_touch_screen()
+  tab.resize(360, 740)
+  tab.visit("/")
+  choose(tab, "0.10 mm")
+  want(tab, "Largest", "")
+  want(tab, "Smallest", "9959.76")
+  expect not tab.overflows_horizontally(css(".offer"))
+  expect not tab.overflows_horizontally(css("html"))
+  tab.tap("Make A 10000.00 mm, 100,000 layers")
+  expect tab.is_visible("It fits")
 }

@@ -3,7 +3,8 @@ import test_tabs { BrowserTab, css }
 import ./drawn { expect_drawing }
 import ./model { Model, mm }
 
-pub fn expect_screen(tab: BrowserTab, joint: Model) {
+// `layer` is the layer height in microns, if one is chosen.
+pub fn expect_screen(tab: BrowserTab, joint: Model, layer: Int? = none) {
   roles = expect_drawing(tab, ".board", joint)
   expect_dimensions(tab, ".details", joint, roles)
   expect_answer(tab, ".answer", joint)
@@ -13,7 +14,7 @@ pub fn expect_screen(tab: BrowserTab, joint: Model) {
 
   expect_sum(tab, joint)
   expect_chart(tab, joint)
-  expect_offers(tab, joint)
+  expect_offers(tab, joint, layer)
 }
 
 // Presses Print, and reads the sheet with the styles that it has on paper.
@@ -162,12 +163,18 @@ pub const about_distance =
 pub const about_binding = "Reprints that could make the joint bind, or bind more, are left out."
 pub const about_shape = "Reprints that could spoil a part's shape are left out."
 
-fn expect_offers(tab: BrowserTab, joint: Model) {
-  reprints = joint.reprints()
+pub fn about_layers(height: Str) -> Text {
+  "Reprints that can't do it in whole layers of {height} are left out."
+}
+
+fn expect_offers(tab: BrowserTab, joint: Model, layer: Int?) {
+  reprints = joint.reprints(layer: layer)
   harmless = reprints.filter(it => it.is_offered())
   shown = harmless[..min(harmless.size, 3)]
   expect tab.texts(css(".offer .letter")) == shown.map(it => it.letter)
   expect tab.texts(css(".offer b")) == shown.map(it => mm(it.size))
+  expect tab.texts(css(".offer .layers"))
+    == shown.filter_map(it => (it.size / try layer).with_noun("layer"))
   if joint.move() is none { return }
 
   var said = List<Text>()
@@ -175,6 +182,10 @@ fn expect_offers(tab: BrowserTab, joint: Model) {
   if not shown.is_empty() { said.push(some_offers) }
   if not shown.is_empty() and not joint.can_collide(joint.gap.0, joint.gap.1) {
     said.push(about_distance)
+  }
+
+  if layer is some(height) and reprints.any(it => it.misses) {
+    said.push(about_layers("{mm(height)} mm"))
   }
 
   if reprints.any(it => it.binds) { said.push(about_binding) }
