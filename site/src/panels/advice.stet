@@ -58,6 +58,9 @@ view Resizing(gap: Gap, by: Int) {
 }
 
 view LayerChoice() {
+  // Every change to the marks, and every step through their history, ends in that call.
+  claim bench.save never called
+
   <label class="layer-height">
     "Layer height"
     <select value={@layer_height.value} on.change={@layer_height.set(value)}>

@@ -3,7 +3,7 @@ import ./chain { Step }
 import ./fit { Wanted }
 import ./harms { Check, binds_more, spoils_a_shape }
 import ./layers { LayerHeight }
-import ./links { Dimension, Link, Span }
+import ./links { Dimension, Limits, Link, Span }
 import ./resizing
 import ./roles
 import ./section { Section }
@@ -27,6 +27,10 @@ pub data Reprints {
 pub fn find(study: Study, section: Section, height: LayerHeight) -> Reprints {
   // Those that remain keep their order and their sizes. left_out_just_for_harm says which they are.
   claim result.offers == candidates(study, section, height).filter(it => result.offers.has(it))
+  claim every offer in result.offers { height.is_whole(offer.resized.limits.size) }
+  claim result.others_miss_in_layers == any exact in candidates(study, section, :any_size) {
+    every offer in candidates(study, section, height) { offer.step != exact.step }
+  }
 
   all = candidates(study, section, height)
   fits = Check(:bind, study.links, section)
@@ -48,16 +52,32 @@ fn candidates(study: Study, section: Section, height: LayerHeight) -> List<Offer
       == (study.gap is some(gap)
         and study.outcome() is some(:solved(stack))
         and fit.remedy(stack.tightest, stack.loosest, gap.wanted) is :move_gap(by)
-        and any step in stack.steps {
-          offer_in_layers(step, by, stack, gap.wanted, section, height) == offer
-        })
+        and stack.steps.has(offer.step)
+        and offer_in_layers(offer.step, by, stack, gap.wanted, section, height) == offer)
   }
 
   gap = study.gap else return []
   some(:solved(stack)) = study.outcome() else return []
   :move_gap(by) = fit.remedy(stack.tightest, stack.loosest, gap.wanted) else return []
-  shares.ranked(stack)
-    .filter_map(step => offer_in_layers(step, by, stack, gap.wanted, section, height))
+  ranked = shares.ranked(stack)
+  prove every step in stack.steps {
+    if step.link.tie is :dimension(_) { ranked.has(step) }
+  }
+
+  offers = ranked.filter_map(step => offer_in_layers(step, by, stack, gap.wanted, section, height))
+  prove every step in ranked {
+    if offer_in_layers(step, by, stack, gap.wanted, section, height) is some(offer) {
+      offers.has(offer)
+    }
+  }
+
+  prove every step in stack.steps {
+    if offer_in_layers(step, by, stack, gap.wanted, section, height) is some(offer) {
+      offers.has(offer)
+    }
+  }
+
+  offers
 }
 
 // `by` is the smallest move that puts the gap right, so a size that's rounded back toward the
@@ -70,12 +90,64 @@ fn offer_in_layers(
   section: Section,
   height: LayerHeight,
 ) -> Offer? {
+  claim if result is some(offer) {
+    offer.step == step
+      and step.link.tie is :dimension(_)
+      and height.is_whole(offer.resized.limits.size)
+  }
+
   exact = try offer_for(step, by, section)
   size = exact.resized.limits.size
   rounded = if size > exact.was { height.round_up(size) } else { height.round_down(size) }
   move = if step.is_rightward { rounded - exact.was } else { exact.was - rounded }
   if fit.judge(stack.tightest + move, stack.loosest + move, wanted) != :fits { return none }
   offer_for(step, move, section)
+}
+
+// An offer is the closest size to the exact one that's in whole layers and would do, and only its
+// size is new. There's one whenever any such size would do.
+pub proof fn the_closest_size_is_offered(
+  step: Step,
+  by: Int,
+  stack: Stack,
+  wanted: Wanted,
+  section: Section,
+  height: LayerHeight,
+  other: Int,
+) {
+  require fit.remedy(stack.tightest, stack.loosest, wanted) == :move_gap(by)
+
+  spec other_would_do = height.is_whole(other) and would_do(other, step, stack, wanted)
+  claim if offer_in_layers(step, by, stack, wanted, section, height) returns none {
+    not (is_on_one_printed_part(step.link.span, section) and other_would_do)
+  }
+
+  claim if offer_in_layers(step, by, stack, wanted, section, height) returns some(offer) {
+    size = offer.resized.limits.size
+    offer_for(step, by, section) is some(exact)
+      and offer == Offer {
+        ..exact,
+        resized: Dimension { ..exact.resized, limits: Limits { ..exact.resized.limits, size } },
+      }
+      and would_do(size, step, stack, wanted)
+      // Any other is strictly further away, so there's never a tie left to break.
+      and if other_would_do and other != size {
+        (other - exact.resized.limits.size).abs() > (size - exact.resized.limits.size).abs()
+      }
+  }
+
+  claim if offer_in_layers(step, by, stack, wanted, section, :any_size) returns found {
+    found == offer_for(step, by, section)
+  }
+}
+
+// The step's part could have this size, and then both extremes would be in range.
+spec fn would_do(size: Int, step: Step, stack: Stack, wanted: Wanted) -> Bool {
+  :dimension(it) = step.link.tie else return false
+  move = if step.is_rightward { size - it.limits.size } else { it.limits.size - size }
+  it.limits.under < size <= 10_000_000
+    and stack.tightest + move >= wanted.least
+    and if wanted.most is some(most) { stack.loosest + move <= most }
 }
 
 // Only a dimension of a single printed part is the maker's to change.
