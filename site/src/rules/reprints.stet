@@ -322,6 +322,4 @@ proof fn only_its_size_changes(offer: Offer, study: Study, section: Section, hei
   require study.suits(section) and candidates(study, section, height).has(offer)
   claim study.links.get(offer.step.at) == offer.step.link
   claim resizing.has_grown(study.links, marks_after(offer, study), offer.step.at, offer.growth())
-
-  prove study.links[offer.step.at] == offer.step.link
 }
