@@ -78,8 +78,8 @@ open or close the gap, even if there's no offer. At Any size, each offer moves t
 - With a height chosen, an offer is the closest size to that one that's a whole number of layers **and
   still puts the gap right**. Any smaller change falls short, so that's always on the side away from the
   part's present size, in a tie too. At 0.15 the elbow's C is 3.60, since the nearer 3.75 is too tight.
-- If no whole number of layers would do, that reprint is left out, and the page gives that as the reason.
-  The checks for a bind and a spoiled shape are made on the size in layers.
+- If no whole number of layers would do, that reprint is left out, and the page gives that as its only
+  reason. The checks for a bind and a spoiled shape are made on the size in layers.
 - An offer gives its number of layers. Pressing it sets the size that it shows, and keeps the part's over
   and under. The heading keeps its exact amount, the offers keep their order, and typing is never rounded.
 - One height serves all three joints and every tab, and the browser remembers it. It isn't in links, on
@@ -165,10 +165,18 @@ return. They all stop at the values that the views are given, and say nothing of
   range (fit.stet).
 - **Reprints.** A dimension of the chain is considered just when it's on one printed part, and its new
   size is at most 10 m and can't come out as nothing. For marks that would load, taking any offer brings
-  the picked gap into range. A reprint is left out just when it would cause or worsen a bind or a spoiled
-  shape, between two faces that have an answer. Each reason is reported just when some reprint was left
-  out for it (reprints.stet, harms.stet). That says nothing of faces with no answer, or of a gap that
-  becomes too loose. The offers' order, and showing the first three, are only tested.
+  the picked gap into range, at any layer height. A reprint that has a size is left out just when it would
+  cause or worsen a bind or a spoiled shape, between two faces that have an answer. Each reason is
+  reported just when some reprint was left out for it (reprints.stet, harms.stet). That says nothing of
+  faces with no answer, or of a gap that becomes too loose. The offers' order, and showing the first
+  three, are only tested.
+- **Layers.** With a height chosen, every offer is a whole number of layers, and keeps the part's over and
+  under. Of the sizes in whole layers that would put the gap right, it's the closest to the exact one, and
+  a reprint is left without a size only when there's none. At Any size nothing is rounded (reprints.stet).
+  The number of layers times the height is the size (layers.stet). The control for the height never saves
+  a change to the marks, a claim that rests on Stet's experimental model of a page
+  (site/src/panels/advice.stet). That the figures and the verdict stay as they were on screen, the choices'
+  labels, and remembering the height are only tested (site/src/layers.tests).
 - **Changing the row.** A change is refused just for a full row, the last part, a wall or a bad name, and
   then changes nothing. Otherwise the parts end up in the order that was asked for. Each dimension that
   stays has its faces, letter, name and limits. Those that go are the removed part's own, and those from
@@ -205,7 +213,8 @@ unreadable marks, clearing the marks, undo and links.
   verdict, the tables, the ranking and the offers. That's done for every gap of each joint
   (marks.tests), and after each change in twelve fixed runs of shuffled edits (edits.tests).
 - The model tries each reprint out on every pair of faces. The offers, and the reasons for leaving any
-  out, are also compared with it on 900 drawn markings (rules/reprints.tests).
+  out, are also compared with it on 900 drawn markings, and on 1,800 more in layers, where the model
+  tries the sizes on both sides of the exact one (rules/reprints.tests).
 - row_model.tests is a plain model of changing a row, which knows faces only by name. It's compared with
   9,000 changes to drawn markings (rules/rearranging.tests), and with the page (row_edits.tests).
 - Rows of eight parts are opened in Chromium, where each face and ring is pressed and the labels are
@@ -228,6 +237,6 @@ rules/shifts.stet.
 
 It uses Stet's look, data_table, zoomable, undo, icons, dialog, menus, shortcuts, tabs, toasts and
 tooltips. It leaves out panes, since the drawing and the answer stack on a narrow screen and there's
-nothing to resize, and combobox, since faces are picked on the drawing. The row is a plain list with
-buttons, and not sortable, since a part moves past one neighbour at a time, each move can remove marks,
-and there's a button at each place between the parts.
+nothing to resize, and combobox, since faces are picked on the drawing and the five layer heights fit a
+plain select. The row is a plain list with buttons, and not sortable, since a part moves past one
+neighbour at a time, each move can remove marks, and there's a button at each place between the parts.
