@@ -130,26 +130,27 @@ It only looks along one axis, so it knows nothing of tilt, warping or a pin that
 
 ## What's proved
 
-These hold for any marks and any typing. The claims are in site/src/rules, unless a path is given.
-The search and its totals are proved to finish without a panic. The other claims are about calls that
-return. They all stop at the values that the views are given, and say nothing of what's drawn.
+The proofs are about the rules, and stop at the values that the page is given to show. They take the
+drawing on trust: which faces can touch, which part a face is on, and whether that part is printed. Those
+are only tested, as is all that the page shows and does. The search and its totals are proved to finish
+without a panic, and the other claims are about calls that return. The claims are in site/src/rules,
+unless a path is given.
 
 - **Typing.** A length is read as exactly the millimetres that its digits say. It's refused just when
   it isn't a plain number, would need rounding, has a doubtful comma or is over 10 m. The comma is
-  found at fault just when the rest is a good length. A figure is written with its sign and its exact
-  value, and a length reads back the same (length.stet). Each limit, and each end of the wanted range,
-  is what was typed for it. They're refused only for a bad length, a part that could come out as
-  nothing, or a backward range (entry.stet). Which message a field then shows is only tested.
+  blamed just when nothing else is wrong. A figure is written with its sign and its exact value, and a
+  length reads back the same (length.stet). Each limit, and each end of the wanted range, is what was
+  typed for it. They're refused only for a bad length, a part that could come out as nothing, or a
+  backward range (entry.stet). Which message a field then shows is only tested.
 - **Marking.** Adding, changing or removing a dimension, toggling a touch, picking a gap and giving a
   range each change just that, and leave all else alone. A new dimension gets the first free number,
-  which gives its letter. A change on faces that allow it leaves marks that will load again. The
-  search gets all the marks, and the gap that was picked (study.stet).
+  which gives its letter. On faces that allow it, such a change never makes the marks count as damaged.
+  The search gets all the marks, and the gap that was picked (study.stet).
 - **The chain.** If there's an answer, its chain is the only one across the gap. If two chains are said
   to compete, both are real and they differ. If a chain is called broken, there's no way across, and
   each side lists just the faces that are tied to it (chain.stet).
-- **No answer from nothing.** Extremes are worked out only for a chain that has a dimension in it, and
-  always for an only chain that has one. If a gap is said to be marked as touching, its only chain is
-  all touches (stack.stet).
+- **No answer from nothing.** A gap gets its extremes just when it has one chain, and there's a dimension
+  in that chain. If a gap is said to be marked as touching, its only chain is all touches (stack.stet).
 - **The extremes.** If the chain's parts are within their limits, and touch where they're marked to,
   the gap is within the two extremes, whatever any other dimension does. Such parts can also reach each
   extreme exactly (builds.stet).
@@ -160,44 +161,47 @@ return. They all stop at the values that the views are given, and say nothing of
   add up to the gap's. The highlighted ones make up at least half, and stop there but for ties. A
   percentage is the nearest whole one (shares.stet). The ranges for the chart's bars add one
   dimension's errors at a time, and end at the extremes (site/src/panels/buildup.stet).
-- **Verdicts.** Each of the five is given just when the extremes call for it. Whether it's worded as a
-  fit or as a distance is only tested. A suggested move is the smallest that brings both extremes into
-  range (fit.stet).
-- **Reprints.** A dimension of the chain is considered just when it's on one printed part, and its new
-  size is at most 10 m and can't come out as nothing. For marks that would load, taking any offer brings
-  the picked gap into range, at any layer height. A reprint that has a size is left out just when it would
-  cause or worsen a bind or a spoiled shape, between two faces that have an answer. Each reason is
-  reported just when some reprint was left out for it (reprints.stet, harms.stet). That says nothing of
-  faces with no answer, or of a gap that becomes too loose. The offers' order, and showing the first
-  three, are only tested.
+- **Verdicts.** A gap is found to always overlap, sometimes overlap, be too tight, be too loose or be in
+  range just when its extremes say so. Whether that's worded as a fit or as a distance is only tested. The
+  amount to open or close the gap by is the smallest that brings both extremes into range (fit.stet).
+- **Reprints.** Taking any offer brings the picked gap into range, at any layer height. A dimension of the
+  chain is considered just when it's on one printed part, and its new size is at most 10 m and can't come
+  out as nothing. That size is then left out just when it would cause or worsen a bind or a spoiled
+  shape. Each reason is given just when some reprint was left out for it (reprints.stet, harms.stet).
+  The offers' order, and showing the first three, are only tested.
+  - That covers just the pairs of faces that have an answer. Where a chain is broken or two compete, an
+    offer can make the joint bind. It can also leave another gap too loose, or with no clearance at all.
 - **Layers.** With a height chosen, every offer is a whole number of layers, and keeps the part's over and
-  under. Of the sizes in whole layers that would put the gap right, it's the closest to the exact one, and
-  a reprint is left without a size only when there's none. At Any size nothing is rounded (reprints.stet).
-  The number of layers times the height is the size (layers.stet). The control for the height never saves
-  a change to the marks, a claim that rests on Stet's experimental model of a page
-  (site/src/panels/advice.stet). That the figures and the verdict stay as they were on screen, the choices'
-  labels, and remembering the height are only tested (site/src/layers.tests).
+  under. Of the sizes in whole layers that would put the gap right, it's the closest to the one at Any
+  size. A reprint is left out for its layers only when there's no such size. At Any size nothing is rounded
+  (reprints.stet). The number of layers times the height is the size (layers.stet).
+  - Choosing a height never calls the code that saves marks. That proof rests on Stet's experimental model
+    of a page (site/src/panels/advice.stet). That the marks, figures and verdict then stay as they were is
+    only tested, as are the choices' labels and remembering the height (site/src/layers.tests).
 - **Changing the row.** A change is refused just for a full row, the last part, a wall or a bad name, and
-  then changes nothing. Otherwise the parts end up in the order that was asked for. Each dimension that
-  stays has its faces, letter, name and limits. Those that go are the removed part's own, and those from
-  a part in the row to another, and just the latter are reported. A new part gets its dimension and the
-  first letter that was free. A gap that stays keeps its range, and one that goes wasn't at a place and
-  is reported. Renaming or switching changes no mark (rearranging.stet).
-- **Places.** These are for marks in which the row touches only at its places. The touch and the gap at
-  each place follow the rules above (rearranging.stet). If no dimension is reported, a move leaves a gap
-  at a place with the same three figures, or still with none (swapping.stet), and adding a part and
-  removing it restores the marks, the gap and the row exactly (restoring.stet).
-- Those two take each part's faces to follow the left wall in order. That the drawing numbers them so,
-  and lets them touch only at places, is only tested. So are just when a distance is dropped, the touches
-  between fixed parts, where the clearance goes, and that a changed row will load again.
+  then changes nothing. Otherwise the parts end up in the order that was asked for, and a new part gets
+  its dimension and the first letter that was free. Renaming or switching changes no mark
+  (rearranging.stet).
+  - A dimension that stays keeps its faces, letter, name and limits. Two kinds go: a removed part's own,
+    and those from a part in the row to another part. Just the second kind is reported.
+  - A gap at a place always stays picked, and any gap that stays keeps its range. A distance that's
+    dropped is reported. Just when it's dropped is only tested.
+  - The touch and the gap at each place follow the rules under "The row".
+  - Unless a dimension is reported as removed, moving a part leaves a gap at a place with the same three
+    figures, or still with none (swapping.stet). With the same exception, adding a part and removing it
+    restores the marks, the gap and the row exactly (restoring.stet).
+  - These proofs assume that the drawing numbers the row's faces in order from the left wall, and lets them
+    touch only at places. That's only tested. So are the touches between fixed parts, where the clearance
+    goes, and that a changed row will load again.
 - **Layout.** Faces are numbered from left to right as they're drawn (section.stet). The order of two
-  that meet is only tested. Two stretches that overlap never get the same lane
-  (site/src/drawing/lanes.stet).
+  that meet is only tested. Two dimension lines that need the same room are stacked at different heights
+  (site/src/drawing/lanes.stet). How much room a line and its label need is only tested.
 
 ## What's checked as it runs
 
-Marks from storage or from a link are checked against their drawing before they're shown. That check
-is proved to pass just the marks that are on faces which allow them, with no number or touch repeated.
+Marks from storage or from a link are checked against their drawing before they're shown, and count as
+damaged if they fail. That check is proved to pass just the marks that are on faces which allow them,
+with no letter or touch repeated. The proofs about reprints are for marks that pass it.
 Their row is checked first, and that check is only tested (saved_rows.tests).
 
 ## What's only tested
