@@ -66,3 +66,59 @@ I saw each of these. All but the last follow from rules in README.md.
   Printing from the browser with a form open prints the form, and not the sheet.
 
 I saw no other browser, no real phone and no paper.
+
+## 2027-01-09, second review, of 5cccf53
+
+I drove the built page in Chromium where the review above didn't go: phone widths, Ctrl+Z inside fields,
+the magnified picture and longer printouts. I found two more bugs, and neither gives a wrong sum. The code
+hasn't changed since that review, so its two bugs are still open.
+
+### Bugs
+
+**1. On a phone, a dimension's size and errors can't be read in its form, and can look like other numbers.**
+
+- *Input.* Open the elbow's example on a screen 360 pixels wide, and tap B's label. Then cancel, press a
+  plus in the row, type 12.75 as the size, and tap "3D print ±0.20".
+- *Right answer.* The fields show 28.50, 0.15 and 0.05, and then 12.75, 0.20 and 0.20. Every limit is
+  entered in these fields, and the page is laid out for narrow screens and for touch.
+- *What it did.* B's form reads "2 mm", "0 mm" and "0 mm", with no sign that anything is cut off. The new
+  part's size reads "5 mm" once it's typed, and after the tap the three read "1 mm", "0 mm" and "0 mm". So
+  a slip can't be seen before it's saved. At 375, 390 and 412 pixels each field still shows just its first
+  digit, and at 430 the size does. B's figures are whole at 320, and at 480 and wider. The right values are kept.
+
+**2. Ctrl+Z after entering a wanted range doesn't undo it, and a second press erases the notes out of sight.**
+
+- *Input.* On the elbow's example, in a window 800 pixels high, type "Print the hub in PETG" in the notes.
+  Scroll back up, type 0.2 as the smallest gap wanted, and press Enter. Press Ctrl+Z twice.
+- *Right answer.* The first press puts the range back to 0.10 to 1.00, and the notes don't go while that
+  later change stands. README.md says "Ctrl+Z undoes a change", and the Undo button does undo the range.
+- *What it did.* The first press does nothing. The second empties the notes and saves that, and the range
+  is still 0.20. The page doesn't scroll to the notes, so both presses seem to have failed. The Undo button
+  brings the notes back, but after a reload they're gone. With 0.25 in place of 0.2, the first press puts
+  0.10 in the field, while the verdict goes on using 0.25 until the field is left.
+
+### For the owner to decide
+
+1. **Should each visit to the notes be its own step for Undo?** Write a note, press some tools without
+   changing a mark, and later type over the note by mistake. Undo gives no notes, and Redo gives the
+   mistake. Neither button reaches the note.
+2. **Should a zoomed drawing follow the keyboard?** Press Zoom in twice, and Tab through the labels and
+   faces. The view stays put, so the one that has the focus is out of sight, though Enter still works.
+3. **Does high contrast mode matter?** With forced colors, the chart's bars and zones vanish. Its
+   percentages and the drawing stay.
+
+### What else I tried
+
+- Tightest and Loosest with the gap at another place, an overfull row, a row of one and two distances. The
+  pictures and their labels were right. Undo and changes to the row in mid-glide gave no error.
+- PDFs with 15 to 84 dimensions, which run to four pages. A table row can split across two. Dark mode, an
+  open menu and the notices stay off the sheet.
+- Tapping every face and ring of a row of eight at 320 pixels, and adding a part on a phone held sideways.
+- Ctrl+Z after an offer, a removal and Clear all marks, and in an open form. Double clicks on labels and on
+  the panel's and the form's buttons. Japanese input in the notes, and an emoji at their limit.
+- Blocked storage (which is reported), plain HTTP, a link that arrives over an open form, links with huge
+  dimension numbers, a frozen tab, and Back to a page that has to load again after another tab changed it.
+- Two tabs typing notes for different joints. Keys 40 ms apart all arrive. When a script types in both at
+  the same instant, one tab's notes are lost, which one person couldn't bring about.
+
+Phones were emulated. I saw no other browser, no real phone and no paper.
