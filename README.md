@@ -39,6 +39,8 @@ undoes a change.
   likely. Lengths are whole microns, up to 10 m, and one that would need rounding is refused.
 - A length may have one point or comma. "1,200" is refused, since the comma could mark thousands. The
   page says so if that field would be a length with a point in the comma's place.
+- At any width from 320 pixels up, a field for a length never hides any part of one that has up to eight
+  characters, and nothing scrolls sideways. A form's fields go under each other where they need to.
 - A broken chain, or two that compete, is shown on the drawing, and gets no answer on screen or on
   paper. Two chains compete even if they'd give the same numbers. If there are more, two show at a time.
 - A gap whose only chain has no dimension in it, because its faces are marked as touching, gets a
@@ -223,6 +225,8 @@ unreadable marks, clearing the marks, undo and links.
   9,000 changes to drawn markings (rules/rearranging.tests), and with the page (row_edits.tests).
 - Rows of eight parts are opened in Chromium, where each face and ring is pressed and the labels are
   measured (full_rows.tests). A name's width is estimated, so an unusual font could run over its part.
+- The fields for lengths are measured in Chromium, at 35 widths from 320 pixels up, with and without a
+  touch screen (length_fields.tests). Their room follows the font's digits, and only one font was tried.
 - The printout's tests press Print in Chromium, and compare each joint's sheet with the model. They
   don't see the browser's dialog, or how the sheet is split into pages (panels/sheet.tests).
 - Two tabs take turns to change, undo and redo, against a plain record of each joint's past

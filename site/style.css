@@ -19,6 +19,9 @@
   --highlight: light-dark(#ffe873, #5f5412);
 }
 
+/* The room for any length of eight characters. It may end in "mm", which is as wide as three digits. */
+:root { --length-width: 10ch; }
+
 /* A link has the same color wherever it appears. */
 .role-undecided, .role-shared { --role: var(--ink); }
 .role-unused, .role-neither, .role-adrift { --role: var(--faint-ink); }

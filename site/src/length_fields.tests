@@ -44,22 +44,23 @@ test "a form shows the whole of its size and errors, on a phone too" {
 // Every field that asks for a number, so one that's added later is measured too.
 const length_field = "input[inputmode=decimal]"
 
-// A unit's letters are wider than digits, so the last is the widest length of eight characters.
-const longest_lengths = ["9999.999", "±0.20 mm", "000000mm"]
+const common_widths: List<Int> = [320, 360, 390, 412, 480, 1400]
+const many_widths = List.filled_by(30, i => 320 + 10 * i) + [768, 991, 992, 1400, 2560]
 
 test "at any width, every length of eight characters shows whole, and every button can be reached" {
   set_time_limit(3m)
-  (has_touch, opener) =
-    (each(true, false), each("Change B", "Add a part between Left washer and Forearm"))
-  tab = open_at(320, has_touch)
-  for typed in longest_lengths {
+  tab = open_at(320, each(true, false))
+  opener = each("Change B", "Add a part between Left washer and Forearm")
+
+  // A unit's letters are wider than digits, so the last of these is the widest length.
+  for (typed, widths) in [("9999.999", common_widths), ("000000mm", many_widths)] {
     for bound in ["Smallest", "Largest"] { steps.want(tab, bound, typed) }
     press(tab, opener)
     steps.fill_limits(tab, typed, typed, typed)
     expect tab.count(css(length_field)) == 5
-    for width in List.filled_by(30, i => 320 + 10 * i) + [768, 991, 992, 1400, 2560] {
+    for width in widths {
       tab.resize(width, 640)
-      expect not tab.overflows_horizontally(css("{length_field}, dialog, html"))
+      expect not tab.overflows_horizontally(css("{length_field}, .input, dialog, html"))
       for box in tab.bounding_boxes(css("{length_field}, dialog button")) {
         expect 0.0 <= box.x and box.x + box.width <= F64(width)
       }

@@ -75,8 +75,10 @@ pub view LimitFields(edit typed: Entry, edit mistake: Mistake?, takes_focus: Boo
       mistake={@mistake}
       takes_focus={takes_focus}
     />
-    <LengthField field={:over} text={edit @typed.over} mistake={@mistake}/>
-    <LengthField field={:under} text={edit @typed.under} mistake={@mistake}/>
+    <div class="errors">
+      <LengthField field={:over} text={edit @typed.over} mistake={@mistake}/>
+      <LengthField field={:under} text={edit @typed.under} mistake={@mistake}/>
+    </div>
   </div>
   if @mistake is some(mistake) { <p class="danger" role="alert">{mistake.message}</p> }
   <div class="row presets">
