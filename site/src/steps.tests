@@ -38,6 +38,17 @@ pub fn resize_hub(tab: BrowserTab, size: Str) {
   tab.click("Save")
 }
 
+pub fn resize(tab: BrowserTab, letter: Str, size: Str) {
+  press(tab, "Change {letter}")
+  tab.type(css("#dimension-size"), size)
+  tab.click("Save")
+}
+
+// As the table under the drawing gives it, so this is for letters with none missing before them.
+pub fn size_of(tab: BrowserTab, letter: Str) -> Text {
+  tab.texts(css(".details .dimensions tbody tr > :nth-child(2)"))[Int(letter[0]) - Int('A')]
+}
+
 pub fn row_names(tab: BrowserTab) -> List<Text> { tab.texts(css(".loose-part b")) }
 pub fn row_news(tab: BrowserTab) -> List<Text> { tab.texts(css(".loose-parts [role=status] p")) }
 pub fn remove_part(tab: BrowserTab, name: Str) { press(tab, "Remove {name} from the row") }

@@ -1,6 +1,6 @@
 import codec
 import test_tabs { css, open_tab }
-import ../steps { copy_address, gap_label, press, resize_hub }
+import ../steps { copy_address, extremes, gap_label, press, resize, resize_hub }
 
 with test_tabs
 
@@ -73,4 +73,52 @@ test "Undo brings back marks that a link replaced, after work on another joint i
   press(first, "Remove G")
   press(second, "Undo")
   expect gap_label(second) == "Gap 0.11 to 0.89"
+}
+
+const notes = "Notes for whoever makes the parts"
+
+// The address of a joint's example, with another size for B.
+fn link_to(joint: Str, size: Str) -> Text {
+  sender = open_tab("/", browser: "{joint} {size}")
+  sender.click(joint)
+  resize(sender, "B", size)
+  copy_address(sender)
+}
+
+test "one Undo brings back my marks, after a link that I declined and one that changed nothing" {
+  (first, second) = (link_to("Elbow", "28.21"), link_to("Elbow", "28.10"))
+  tab = open_tab("/")
+  resize(tab, "A", "41")
+  tab.type(notes, "PETG")
+  tab.visit(first)
+  tab.click("Replace")
+  expect extremes(tab) == ["0.10 mm", "0.59 mm", "0.88 mm"]
+  tab.visit(second)
+  tab.click("Keep mine")
+  tab.visit(first)
+  press(tab, "Undo")
+  expect extremes(tab) == ["0.81 mm", "1.30 mm", "1.59 mm"] and tab.value(notes) == "PETG"
+  expect (steps.size_of(tab, "A"), steps.size_of(tab, "B")) == ("41.00", "28.50")
+}
+
+test "each link that replaces my marks is a step, which outlasts a link to another joint" {
+  links = [link_to("Elbow", "28.21"), link_to("Elbow", "28.10")]
+  gripper = link_to("Gripper", "23.40")
+  tab = open_tab("/")
+  resize(tab, "A", "41")
+  for link in links {
+    tab.visit(link)
+    tab.click("Replace")
+  }
+
+  expect extremes(tab) == ["0.21 mm", "0.70 mm", "0.99 mm"]
+  tab.visit(gripper)
+  expect steps.size_of(tab, "B") == "23.40"
+  tab.click("Elbow")
+  for figures in ["0.10 0.59 0.88", "0.81 1.30 1.59", "−0.19 0.30 0.59"] {
+    press(tab, "Undo")
+    expect extremes(tab).join(" ").replace(" mm", "") == figures
+  }
+
+  expect tab.is_disabled("Undo")
 }
