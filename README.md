@@ -67,6 +67,9 @@ undoes a change.
   restores the row and clears the notes. Each is one step for Undo.
 - Each joint has its own Undo. It lasts until the page is left, or another tab changes that joint,
   which also closes an open form for it.
+- Pasting a link into the open page isn't leaving it. A link that changes a joint is one step for that
+  joint's Undo, and any other is none. For that, the page drops whatever follows the path in its address.
+  A link with another path, or with a query added, is another page to the browser, and does leave.
 - If the saved marks can't be read when the page opens, the joints go back to their examples. A notice
   says so until it's dismissed or the page is left, and isn't printed. The old text is kept in the
   browser, and the next save copies it to "studies.unread". A tab that's already open keeps its marks.
@@ -232,6 +235,7 @@ unreadable marks, clearing the marks, undo and links.
 - Two tabs take turns to change, undo and redo, against a plain record of each joint's past
   (tabs.tests). Enter and Space are compared with a click on the shoulder's handles
   (drawing/handles.tests).
+- Drawn links are pasted between changes, and get every answer, against such a record (pasted_links.tests).
 - After every event in a page test, the marks have to be ones that would load again (bench.stet).
 - Other tests compare figures with sums that were done by hand, and the search with a list of every
   chain, for all 1,024 ways of linking five faces.

@@ -12,11 +12,12 @@ pub view ShareButton() {
   <button class="ghost" on.click={copy_link()}><Icon name={icons.link}/>"Copy link"</button>
 }
 
+fn page_address() -> Text { "{window.origin}{window.location.pathname}" }
+
 action copy_link() {
   skip if running
 
-  page_address = "{window.origin}{window.location.pathname}"
-  link = "{page_address}#{sharing.pack(Shared { sample: bench.sample, study: bench.study })}"
+  link = "{page_address()}#{sharing.pack(Shared { sample: bench.sample, study: bench.study })}"
   if await Clipboard.write(link) {
     toasts.show("Copied a link to this drawing, as it's marked now.", kind: :success)
   } else {
@@ -31,11 +32,13 @@ task watch_the_address {
   restart on router.url
 
   fragment = router.fragment()
-  if fragment.starts_with(sharing.prefix) {
-    receive(fragment)
+  if fragment.starts_with(sharing.prefix) { receive(fragment) }
 
-    // Left in the address, the marks would come back at each reload.
-    router.replace("?")
+  // Left in the address, the marks would come back at each reload. A query goes too, even a bare
+  // "?", or the browser would take the next link for another page, and load it with no Undo.
+  if window.location.href != page_address() {
+    // A path that starts with two slashes can't be named, since it would be read as a host.
+    router.replace(Href.on_this_site(window.location.pathname) else "./")
   }
 }
 
