@@ -1,0 +1,38 @@
+import test_tabs { BrowserTab, css, open_tab }
+import ../steps { resize_hub, size_of, want }
+
+with test_tabs
+
+const notes = "Notes for whoever makes the parts"
+
+fn range(tab: BrowserTab) -> Text {
+  "{tab.value("Smallest gap wanted")} to {tab.value("Largest gap wanted")}"
+}
+
+fn heading(tab: BrowserTab) -> Text { tab.texts(css(".advice h3")).join("") }
+
+test "Ctrl+Z in a field of the range undoes the range, and leaves the notes" {
+  set_time_limit(2m)
+  (typed, shown, advice) =
+    each(("0.2", "0.20", "Open the gap by 0.39 mm"), ("0.25", "0.25", "Cut the errors by 0.03 mm"))
+  tab = open_tab("/")
+  tab.type(notes, "Print the hub in PETG")
+  want(tab, "Smallest", typed)
+  expect heading(tab) == advice
+  tab.press("ctrl+z")
+  expect range(tab) == "0.10 to 1.00" and heading(tab) == "Open the gap by 0.29 mm"
+  expect tab.value(notes) == "Print the hub in PETG"
+  tab.press("ctrl+shift+z")
+  expect range(tab) == "{shown} to 1.00" and heading(tab) == advice
+}
+
+test "Ctrl+Z first takes back typing that isn't entered, and then the latest change" {
+  tab = open_tab("/")
+  tab.type(notes, "PETG")
+  resize_hub(tab, "28.21")
+  tab.type("Largest gap wanted", "1.2")
+  tab.press("ctrl+z")
+  expect range(tab) == "0.10 to 1.00" and size_of(tab, "B") == "28.21"
+  tab.press("ctrl+z")
+  expect size_of(tab, "B") == "28.50" and tab.value(notes) == "PETG"
+}
