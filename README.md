@@ -65,15 +65,28 @@ undoes a change.
 - Picking another gap forgets the range that was wanted.
 - Clear all marks removes the marks and the gap, and keeps the row and the notes. Restore the example
   restores the row and clears the notes. Each is one step for Undo.
+- If the saved marks can't be read when the page opens, the joints go back to their examples. A notice
+  says so until it's dismissed or the page is left, and isn't printed. The old text is kept in the
+  browser, and the next save copies it to "studies.unread". A tab that's already open keeps its marks.
+- A crash of the browser can lose the latest changes, up to a minute of them.
+
+### Undo
+
 - Each joint has its own Undo. It lasts until the page is left, or another tab changes that joint,
   which also closes an open form for it.
 - Pasting a link into the open page isn't leaving it. A link that changes a joint is one step for that
   joint's Undo, and any other is none. For that, the page drops whatever follows the path in its address.
   A link with another path, or with a query added, is another page to the browser, and does leave.
-- If the saved marks can't be read when the page opens, the joints go back to their examples. A notice
-  says so until it's dismissed or the page is left, and isn't printed. The old text is kept in the
-  browser, and the next save copies it to "studies.unread". A tab that's already open keeps its marks.
-- A crash of the browser can lose the latest changes, up to a minute of them.
+- In a field of the wanted range, Ctrl+Z first takes back any typing in the two fields that hasn't been
+  entered, or was refused. Otherwise it does what Undo does. Ctrl+Shift+Z and Ctrl+Y there drop such typing,
+  and do what Redo does. The fields then show the range that the answer uses.
+- In the notes or a form, those keys are the browser's own, and take back only typing. In the notes they
+  stop at any other change to the joint, and at any later typing in the wanted range.
+
+This always holds:
+
+- While the page stays open and no other tab changes a joint, Undo takes back that joint's changes latest
+  first, and skips none, whether by button or by keys, and whatever links have been pasted.
 
 ### Layers
 
@@ -236,6 +249,7 @@ unreadable marks, clearing the marks, undo and links.
   (tabs.tests). Enter and Space are compared with a click on the shoulder's handles
   (drawing/handles.tests).
 - Drawn links are pasted between changes, and get every answer, against such a record (pasted_links.tests).
+  So are the keys for undo and redo, in the wanted range, the notes, a form and no field (undo_keys.tests).
 - After every event in a page test, the marks have to be ones that would load again (bench.stet).
 - Other tests compare figures with sums that were done by hand, and the search with a list of every
   chain, for all 1,024 ways of linking five faces.

@@ -26,7 +26,7 @@ pub var sample = @last_opened.value
 var histories = Map<Sample, History<Study>>()
 
 // Whether the latest step in the history was typing in the notes.
-var is_typing = false
+pub var is_typing = false
 
 pub live joint = samples.joint(@sample)
 pub live study = study_of(@sample)

@@ -3,6 +3,7 @@ import icons { Icon }
 import ../bench
 import ../rules/links { Link }
 import ../tools
+import ./browser_undo
 import ./dimensions { DimensionTable }
 import ./sum { SumTable }
 
@@ -37,6 +38,10 @@ view Notes() {
   var in_field = bench.study.notes
   var replacements = 0
 
+  // That undo has to stop at the start of the latest run of typing, where other changes come next.
+  var before_typing = ""
+  var is_back_at_start = false
+
   task follow_the_study {
     restart on bench.study.notes
 
@@ -51,7 +56,13 @@ view Notes() {
       placeholder="These are printed with the drawing."
       maxlength="1000"
       value={bench.study.notes}
+      on.beforeinput={
+        step = browser_undo.step_in(event.handle) else return
+        if not bench.is_typing or (step == :undo and @is_back_at_start) { event.prevent_default() }
+      }
       on.input={
+        if not bench.is_typing { @before_typing = bench.study.notes }
+        @is_back_at_start = browser_undo.step_in(event.handle) == :undo and value == @before_typing
         @in_field = value
         bench.write_notes(value)
       }

@@ -1,48 +1,81 @@
 // The fields for the gap that someone wants.
+import widgets/shortcuts
 import ../bench
 import ../rules/entry
 import ../rules/fit { Wanted }
 import ../rules/length
+import ./browser_undo
+
+data Typed { least: Text = "", most: Text = "" }
+
+fn Typed.of(wanted: Wanted) -> Typed {
+  Typed { least: length.show(wanted.least), most: wanted.most.map(it => length.show(it)) else "" }
+}
 
 // The fields keep what's typed until both make sense, since moving a range takes two edits.
-pub view WantedFields(wanted: Wanted) {
-  var least = ""
-  var most = ""
-  var problem: Text? = none
+var typed = Typed {}
+var problem: Text? = none
 
+live in_use = Typed.of(bench.study.gap?.wanted else Wanted {})
+live has_typing = @typed != @in_use
+
+fn drop_typing() {
+  @typed = @in_use
+  @problem = none
+}
+
+fn enter() {
+  read = entry.read_wanted(@typed.least, @typed.most) catch mistake {
+    @problem = mistake.message
+    return
+  }
+
+  bench.change(study => study.want(read))
+  drop_typing()
+}
+
+// The page's shortcuts leave these keys to a text field.
+fn undo_or_redo(key: KeyEvent) {
+  match shortcuts.keys_of(key) else return {
+    "mod+z" => if not @has_typing { bench.undo() }
+    "mod+shift+z" | "mod+y" => bench.redo()
+    else => return
+  }
+
+  key.prevent_default()
+  drop_typing()
+}
+
+pub view WantedFields(wanted: Wanted) {
   task follow_the_study {
     restart on wanted
 
-    @least = length.show(wanted.least)
-    @most = wanted.most.map(it => length.show(it)) else ""
-    @problem = none
+    drop_typing()
   }
 
-  fn apply() {
-    read = entry.read_wanted(@least, @most) catch mistake {
-      @problem = mistake.message
-      return
+  <div
+    class="wanted"
+    on.keydown={undo_or_redo(event)}
+    on.beforeinput={
+      if browser_undo.step_in(event.handle) is not none and not @has_typing {
+        event.prevent_default()
+      }
     }
-
-    @problem = none
-    bench.change(study => study.want(read))
-  }
-
-  <div class="wanted">
+  >
     <span>"Wanted: from"</span>
     <input
       aria-label="Smallest gap wanted"
       inputmode="decimal"
-      value={edit @least}
-      on.change={apply()}
+      value={edit @typed.least}
+      on.change={enter()}
     />
     <span>"to"</span>
     <input
       aria-label="Largest gap wanted"
       inputmode="decimal"
       placeholder="any"
-      value={edit @most}
-      on.change={apply()}
+      value={edit @typed.most}
+      on.change={enter()}
     />
     <span>"mm"</span>
     if @problem is some(problem) {

@@ -13,11 +13,11 @@ fn heading(tab: BrowserTab) -> Text { tab.texts(css(".advice h3")).join("") }
 
 test "Ctrl+Z in a field of the range undoes the range, and leaves the notes" {
   set_time_limit(2m)
-  (typed, shown, advice) =
+  (least, shown, advice) =
     each(("0.2", "0.20", "Open the gap by 0.39 mm"), ("0.25", "0.25", "Cut the errors by 0.03 mm"))
   tab = open_tab("/")
   tab.type(notes, "Print the hub in PETG")
-  want(tab, "Smallest", typed)
+  want(tab, "Smallest", least)
   expect heading(tab) == advice
   tab.press("ctrl+z")
   expect range(tab) == "0.10 to 1.00" and heading(tab) == "Open the gap by 0.29 mm"
