@@ -24,6 +24,10 @@ pub fn want(tab: BrowserTab, bound: Str, typed: Str) {
   tab.press("enter")
 }
 
+pub fn range(tab: BrowserTab) -> Text {
+  "{tab.value("Smallest gap wanted")} to {tab.value("Largest gap wanted")}"
+}
+
 // Presses Copy link, and gives the address that another tab would open.
 pub fn copy_address(tab: BrowserTab) -> Text {
   tab.click("Copy link")

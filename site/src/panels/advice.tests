@@ -1,6 +1,8 @@
 import test_tabs { BrowserTab, css, open_tab }
-import ../steps { extremes, fill_limits, offers, pick_gap, press, resize_hub, want }
-import ../written { about_binding, about_distance, about_shape, no_offers, some_offers }
+import ../steps { extremes, fill_limits, offers, pick_gap, press, range, resize_hub, size_of, want }
+import ../written {
+  about_binding, about_new_offers, about_distance, about_shape, no_offers, some_offers,
+}
 
 with test_tabs
 
@@ -157,4 +159,50 @@ test "both reasons can be given at once, and a size that's left out can still be
   tab.click("Save")
   expect extremes(tab) == ["39.55 mm", "40.00 mm", "40.35 mm"]
   expect verdict(tab)[0] == "It stays in range"
+}
+
+fn press_hub_offer(tab: BrowserTab, by_touch: Bool) {
+  offer = css(".offer", showing: "Forearm hub")
+  if by_touch { tab.tap(offer) } else { tab.click(offer) }
+  test_tabs.wait(1s)
+}
+
+test "an offer that's pressed after typing a range that changes it sets no size, and says so" {
+  set_time_limit(2m)
+  by_touch = each(false, true)
+  (height, new_offers, hub, figures) = each(
+    ("0.10 mm", "A 40.40, B 28.10, C 3.60", "28.10", "0.21 mm, 0.70 mm, 0.99 mm"),
+    ("Any size", "A 40.39, B 28.11, C 3.61", "28.11", "0.20 mm, 0.69 mm, 0.98 mm"),
+  )
+  tab = open_tab("/")
+  tab.type("Layer height", height)
+  tab.type("Smallest gap wanted", "0.2")
+  press_hub_offer(tab, by_touch)
+  expect size_of(tab, "B") == "28.50" and range(tab) == "0.20 to 1.00"
+  expect tab.is_visible(about_new_offers) and offers(tab).join(", ") == new_offers
+  press_hub_offer(tab, by_touch)
+  expect size_of(tab, "B") == hub and extremes(tab).join(", ") == figures
+  expect not tab.is_visible(about_new_offers)
+}
+
+test "a typed range that leaves the offers alone is a step of its own, and a refused one stops them" {
+  by_touch = each(false, true)
+  tab = open_tab("/")
+  tab.type("Largest gap wanted", "1.2")
+  press_hub_offer(tab, by_touch)
+  expect size_of(tab, "B") == "28.21" and range(tab) == "0.10 to 1.20"
+  expect verdict(tab)[0] == "It fits" and extremes(tab) == ["0.10 mm", "0.59 mm", "0.88 mm"]
+  press(tab, "Undo")
+  expect size_of(tab, "B") == "28.50" and range(tab) == "0.10 to 1.20"
+  press(tab, "Undo")
+  expect range(tab) == "0.10 to 1.00"
+
+  tab.type("Smallest gap wanted", "0.2x")
+  for _ in 0..2 {
+    press_hub_offer(tab, by_touch)
+    expect size_of(tab, "B") == "28.50"
+      and tab.texts(css(".answer [role=alert]")) == [
+        "Give millimetres from 0 to 10000, such as 0.25, with up to three decimals. The answer still uses 0.10 to 1.00 mm.",
+      ]
+  }
 }

@@ -1,13 +1,9 @@
 import test_tabs { BrowserTab, css, open_tab }
-import ../steps { resize_hub, size_of, want }
+import ../steps { range, resize_hub, size_of, want }
 
 with test_tabs
 
 const notes = "Notes for whoever makes the parts"
-
-fn range(tab: BrowserTab) -> Text {
-  "{tab.value("Smallest gap wanted")} to {tab.value("Largest gap wanted")}"
-}
 
 fn heading(tab: BrowserTab) -> Text { tab.texts(css(".advice h3")).join("") }
 
