@@ -61,6 +61,9 @@ undoes a change.
 - The first three offers that remain are shown. The page gives each reason for which any reprint was left
   out, even one that wouldn't have been among the first three. A size that's left out can still be typed.
   If none remains and some were left out, it gives just the reasons.
+- Pressing an offer first enters any wanted range that's been typed. If that's refused, or changes any of the
+  offers that show, no size changes, and the page says why. Otherwise the offer is taken, as its own step
+  for Undo. A refused range stops every offer until it's mended or taken back.
 - Offers for a gap that's just a distance come with a reminder to check the joint's fit.
 - Picking another gap forgets the range that was wanted.
 - Clear all marks removes the marks and the gap, and keeps the row and the notes. Restore the example
@@ -106,6 +109,8 @@ open or close the gap, even if there's no offer. At Any size, each offer moves t
 These always hold:
 
 - Any offer puts the picked gap right, and with a height chosen its size is a whole number of layers.
+- Pressing an offer sets just the size that it showed, which puts the gap right for the range that's been
+  given, or it changes no size.
 - Choosing a height changes no mark, figure or verdict.
 
 ### The row
@@ -237,6 +242,8 @@ unreadable marks, clearing the marks, undo and links.
 - The model tries each reprint out on every pair of faces. The offers, and the reasons for leaving any
   out, are also compared with it on 900 drawn markings, and on 1,800 more in layers, where the model
   tries the sizes on both sides of the exact one (rules/reprints.tests).
+- Offers are pressed by mouse and by touch while a drawn range is being typed, and what comes of it is
+  compared with the model (pressed_offers.tests).
 - row_model.tests is a plain model of changing a row, which knows faces only by name. It's compared with
   9,000 changes to drawn markings (rules/rearranging.tests), and with the page (row_edits.tests).
 - Rows of eight parts are opened in Chromium, where each face and ring is pressed and the labels are

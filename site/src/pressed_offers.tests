@@ -42,7 +42,7 @@ test "an offer sets just the size that it showed, for the range that was typed, 
     shown = offers(tab)
     expect shown == offers_for(example, layer)
     pressed = shown[rng.below(shown.size)]
-    button = css(".offer", showing: pressed[2..])
+    button = css(".offer[aria-label^='Make {pressed} mm']")
     if by_touch { tab.tap(button) } else { tab.click(button) }
     wait(1s)
 

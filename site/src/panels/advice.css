@@ -4,3 +4,4 @@
 .layers { min-width: 10ch; color: var(--muted-foreground); text-align: end; }
 .layer-height { display: flex; align-items: center; gap: 0.5rem; font-size: 0.9rem; font-weight: 400; }
 .layer-height select { width: auto; }
+.news { padding: 0.4rem 0.7rem; border-radius: var(--radius); outline: none; background: var(--highlight); color: var(--ink); font-size: 0.875rem; }

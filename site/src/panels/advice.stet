@@ -8,13 +8,36 @@ import ../rules/reprints { Offer, Reprints }
 import ../rules/roles { role_in_chain }
 import ../rules/shares
 import ../rules/stack { Stack }
-import ../rules/study { Gap }
+import ../rules/study { Gap, Study }
 import ./letter { Letter }
+import ./wanted
 
 const most_offers = 3
 
 // This belongs to the printer, so it's kept apart from the marks, their history and their links.
 live layer_height = storage.slot("layer-height", LayerHeight.any_size)
+
+// The marks as they were left by a press that changed the offers, until they next change.
+var left_by_press: Study? = none
+
+task forget_the_press {
+  restart on bench.study
+
+  if @left_by_press != bench.study { @left_by_press = none }
+}
+
+fn first_few(offers: [Offer]) -> List<Offer> { offers[..min(offers.size, most_offers)] }
+
+// `shown` was worked out for the range in use, and another may have been typed since.
+fn take_offer(offer: Offer, shown: [Offer]) {
+  if wanted.has_typing and not wanted.finish_typing() { return }
+
+  if first_few(reprints.find(bench.study, bench.section, @layer_height.value).offers) == shown {
+    bench.change(study => study.change_dimension(offer.resized))
+  } else {
+    @left_by_press = bench.study
+  }
+}
 
 pub view Advice(stack: Stack, gap: Gap) {
   match fit.remedy(stack.tightest, stack.loosest, gap.wanted) {
@@ -22,12 +45,18 @@ pub view Advice(stack: Stack, gap: Gap) {
     :move_gap(by) => <Resizing gap={gap} by={by}/>
     :cut_errors(by) => <Tightening stack={stack} by={by}/>
   }
+  if @left_by_press == bench.study {
+    <p class="news" role="alert" tabindex="-1" autofocus>
+      "The offers have changed for the range that you typed, so no size was changed."
+    </p>
+  }
 }
 
 view Resizing(gap: Gap, by: Int) {
   height = @layer_height.value
   Reprints { offers, others_miss_in_layers, others_could_bind, others_could_spoil } =
     reprints.find(bench.study, bench.section, height)
+  shown = first_few(offers)
 
   <section class="advice">
     <h3>
@@ -42,8 +71,8 @@ view Resizing(gap: Gap, by: Int) {
     } else if not others_miss_in_layers and not others_could_bind and not others_could_spoil {
       <p>"No one printed part in the chain can take all of that, so look at the others."</p>
     }
-    for offer in offers[..min(offers.size, most_offers)] key offer.step.at {
-      <OfferButton offer={offer} height={height}/>
+    for offer in shown key offer.step.at {
+      <OfferButton offer={offer} height={height} on.press={take_offer(offer, shown)}/>
     }
     if others_miss_in_layers {
       <p>"Reprints that can't do it in whole layers of {height.label()} are left out."</p>
@@ -71,7 +100,9 @@ view LayerChoice() {
   </label>
 }
 
-view OfferButton(offer: Offer, height: LayerHeight) {
+// Taking the focus would enter a typed range, and change or move the button in the middle of a
+// press.
+view OfferButton(offer: Offer, height: LayerHeight, on.press) {
   size = offer.resized.limits.size
   in_layers = height.layers_in(size).map(count => count.with_noun("layer"))
   label = "Make {offer.resized.letter()} {show(size)} mm"
@@ -79,7 +110,8 @@ view OfferButton(offer: Offer, height: LayerHeight) {
   <button
     class="offer"
     aria-label={if in_layers is some(count) { "{label}, {count}" } else { label }}
-    on.click={bench.change(study => study.change_dimension(offer.resized))}
+    on.mousedown={if wanted.has_typing { event.prevent_default() }}
+    on.click={on.press()}
   >
     <Letter dimension={offer.resized} role={role_in_chain(offer.step)}/>
     <span class="name">{offer.resized.name}</span>

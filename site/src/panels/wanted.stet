@@ -1,4 +1,5 @@
 // The fields for the gap that someone wants.
+import browser { HTMLElement, document }
 import widgets/shortcuts
 import ../bench
 import ../rules/entry
@@ -17,7 +18,7 @@ var typed = Typed {}
 var problem: Text? = none
 
 live in_use = Typed.of(bench.study.gap?.wanted else Wanted {})
-live has_typing = @typed != @in_use
+pub live has_typing = @typed != @in_use
 
 fn drop_typing() {
   @typed = @in_use
@@ -32,6 +33,19 @@ fn enter() {
 
   bench.change(study => study.want(read))
   drop_typing()
+}
+
+// Enters the range for a press elsewhere. If it's refused, this shows why and returns false.
+pub fn finish_typing() -> Bool {
+  enter()
+  if @problem is not none {
+    Window.scroll_into_view("wanted-problem")
+    return false
+  }
+
+  // This puts a phone's keyboard away.
+  if document.active_element?.as<HTMLElement>() is some(field) { field.blur() }
+  true
 }
 
 // The page's shortcuts leave these keys to a text field.
@@ -79,7 +93,7 @@ pub view WantedFields(wanted: Wanted) {
     />
     <span>"mm"</span>
     if @problem is some(problem) {
-      <p class="danger" role="alert">"{problem} The answer still uses {wanted.text()}."</p>
+      <p id="wanted-problem" class="danger" role="alert">"{problem} The answer still uses {wanted.text()}."</p>
     }
   </div>
 }
