@@ -67,9 +67,11 @@ pub view WantedFields(wanted: Wanted) {
     drop_typing()
   }
 
+  // Once typing has been dropped, the browser can miss a change, so Enter and leaving count too.
   <div
     class="wanted"
-    on.keydown={undo_or_redo(event)}
+    on.keydown={if event.key == "Enter" { enter() } else { undo_or_redo(event) }}
+    on.change={enter()}
     on.beforeinput={
       if browser_undo.step_in(event.handle) is not none and not @has_typing {
         event.prevent_default()
@@ -81,7 +83,7 @@ pub view WantedFields(wanted: Wanted) {
       aria-label="Smallest gap wanted"
       inputmode="decimal"
       value={edit @typed.least}
-      on.change={enter()}
+      on.blur={enter()}
     />
     <span>"to"</span>
     <input
@@ -89,11 +91,13 @@ pub view WantedFields(wanted: Wanted) {
       inputmode="decimal"
       placeholder="any"
       value={edit @typed.most}
-      on.change={enter()}
+      on.blur={enter()}
     />
     <span>"mm"</span>
     if @problem is some(problem) {
-      <p id="wanted-problem" class="danger" role="alert">"{problem} The answer still uses {wanted.text()}."</p>
+      <p id="wanted-problem" class="danger" role="alert">
+        "{problem} The answer still uses {wanted.text()}."
+      </p>
     }
   </div>
 }

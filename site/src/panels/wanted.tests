@@ -32,3 +32,26 @@ test "Ctrl+Z first takes back typing that isn't entered, and then the latest cha
   tab.press("ctrl+z")
   expect size_of(tab, "B") == "28.50" and tab.value(notes) == "PETG"
 }
+
+// Chromium sends no `change` for the text that a field had before the typing that was dropped.
+test "a range is entered even if it's what the field had before Redo replaced some typing" {
+  tab = open_tab("/")
+  expect tab.bounding_box(css(".answer")).width > 0.0
+  want(tab, "Smallest", "0.2")
+  tab.press("ctrl+z")
+  tab.type("Smallest gap wanted", "0.7")
+  tab.press("ctrl+shift+z")
+  expect heading(tab) == "Open the gap by 0.39 mm"
+  tab.type("Smallest gap wanted", "0.10")
+  tab.press(each("enter", "tab"))
+  expect range(tab) == "0.10 to 1.00" and heading(tab) == "Open the gap by 0.29 mm"
+}
+
+test "a field that goes while it has the focus gives its range to no other gap" {
+  (tab, other) = (open_tab("/"), open_tab("/"))
+  expect tab.bounding_box(css(".answer")).width > 0.0
+  tab.type("Smallest gap wanted", each("0.10", "0.2"))
+  steps.pick_gap(other, "Left cheek, boss", "Right cheek, boss")
+  expect range(tab) == "0.00 to " and range(other) == "0.00 to "
+  expect tab.is_disabled("Undo") and other.is_enabled("Undo")
+}
