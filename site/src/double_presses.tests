@@ -52,3 +52,60 @@ test "two clicks on one spot, a second apart, remove two parts" {
   expect row_names(tab) == ["Right washer"]
   expect extremes(tab) == ["30.08 mm", "30.40 mm", "30.62 mm"]
 }
+
+// The shoulder's and gripper's buttons are tried on a phone, and the elbow's on a wide screen.
+fn open_joint(joint: Str, browser: Str) -> BrowserTab {
+  tab = open_tab("/", browser: browser)
+  if joint != "Elbow" { tab.resize(360, 640) }
+  tab.click(joint)
+  tab
+}
+
+// What's shown and saved, and which button the keyboard would press next.
+fn state(tab: BrowserTab) -> (Text, Text?, Text) {
+  focused = css("button:focus")
+  (
+    tab.texts(css("main, dialog")).join(" "),
+    tab.stored(:local, "studies"),
+    if tab.count(focused) == 1 { tab.name_of(focused) } else { "" },
+  )
+}
+
+fn expect_one_press(once: BrowserTab, twice: BrowserTab, label: Str, by_touch: Bool) {
+  if by_touch { once.tap(role(:button, label)) } else { once.click(role(:button, label)) }
+  press_twice(twice, label, by_touch)
+  expect state(twice) == state(once)
+}
+
+test "on every part's arrows and remove button, a double press does just what one press does" {
+  set_time_limit(3m)
+  (by_touch, joint) = (each(false, true), each("Elbow", "Shoulder", "Gripper"))
+  (once, twice) = (open_joint(joint, "once"), open_joint(joint, "twice"))
+  for name in row_names(once) {
+    for label in ["Move {name} left", "Move {name} right", "Remove {name} from the row"] {
+      expect_one_press(once, twice, label, by_touch)
+      for tab in [once, twice] { tab.press("ctrl+z") }
+    }
+  }
+}
+
+test "so it does on an offer that the first press changes, and on one of several competing marks" {
+  set_time_limit(2m)
+  by_touch = each(false, true)
+  (once, twice) = (open_joint("Elbow", "once"), open_joint("Elbow", "twice"))
+  label = each("Make B 28.21 mm", "Remove H")
+  for tab in [once, twice] {
+    if label != "Remove H" {
+      tab.type("Smallest gap wanted", "0.2")
+      continue
+    }
+
+    for _ in 0..2 {
+      press(tab, "Forearm, left face")
+      press(tab, "Forearm, right face")
+      tab.click(css("dialog .primary"))
+    }
+  }
+
+  expect_one_press(once, twice, label, by_touch)
+}
