@@ -121,6 +121,10 @@ or the sides of the gripper's slot. A place is where two neighbours in it meet, 
 - A row has one to eight parts. A name is trimmed, has 1 to 20 characters (Unicode code points), and
   differs from every other part's in the joint, ignoring the case of A to Z. A refusal says why, and
   changes nothing. Each change is one step for Undo.
+- A double click or double tap on a part's arrows or remove button is one press, whatever has come under
+  the pointer by its second half. A second press in the same spot is that half if the computer counts it as
+  a double click, or for a finger, if it comes within half a second. Each press of a key counts. The same
+  goes for an offer, and for Remove beside a competing mark.
 - An added part gets a dimension with its name, and the first letter that was free before the change. It
   touches its left neighbour, and its right side takes over the place's touch and gap.
 - A removed part takes its own dimensions with it. Its two places become one, which is touching only if
@@ -248,6 +252,8 @@ unreadable marks, clearing the marks, undo and links.
   9,000 changes to drawn markings (rules/rearranging.tests), and with the page (row_edits.tests).
 - Rows of eight parts are opened in Chromium, where each face and ring is pressed and the labels are
   measured (full_rows.tests). A name's width is estimated, so an unusual font could run over its part.
+- A double click and a double tap are compared with one press, on every arrow and remove button of the
+  three examples (double_presses.tests). It's Stet that drops the second half.
 - The fields for lengths are measured in Chromium, at 35 widths from 320 pixels up, with and without a
   touch screen (length_fields.tests). Their room follows the font's digits, and only one font was tried.
 - The printout's tests press Print in Chromium, and compare each joint's sheet with the model. They

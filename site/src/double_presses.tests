@@ -4,19 +4,19 @@ import ./steps { extremes, press, row_names }
 
 with test_tabs
 
-// A spot on the screen, measured from the corner of the page as it's scrolled now.
-fn on_page(tab: BrowserTab, target: Str) -> (F64, F64) {
-  tab.hover(target)
-  (page, box) = (tab.bounding_box(css(".app")), tab.bounding_box(target))
-  (box.x + box.width / 2.0 - page.x, box.y + box.height / 2.0 - page.y)
-}
-
 fn press_twice(tab: BrowserTab, label: Str, by_touch: Bool) {
   target = role(:button, label)
-  (x, y) = on_page(tab, target)
+  tab.hover(target)
+  box = tab.bounding_box(target)
   if by_touch {
+    // The finger comes down on the same spot of the screen, even if the page has scrolled.
     for _ in 0..2 {
-      tab.finger_down(css(".app"), x, y)
+      page = tab.bounding_box(css(".app"))
+      tab.finger_down(
+        css(".app"),
+        box.x + box.width / 2.0 - page.x,
+        box.y + box.height / 2.0 - page.y,
+      )
       tab.finger_up()
     }
   } else {
@@ -61,14 +61,9 @@ fn open_joint(joint: Str, browser: Str) -> BrowserTab {
   tab
 }
 
-// What's shown and saved, and which button the keyboard would press next.
-fn state(tab: BrowserTab) -> (Text, Text?, Text) {
-  focused = css("button:focus")
-  (
-    tab.texts(css("main, dialog")).join(" "),
-    tab.stored(:local, "studies"),
-    if tab.count(focused) == 1 { tab.name_of(focused) } else { "" },
-  )
+// What's shown, and what's saved.
+fn state(tab: BrowserTab) -> (List<Text>, Text?) {
+  (tab.texts(css("main, dialog")), tab.stored(:local, "studies"))
 }
 
 fn expect_one_press(once: BrowserTab, twice: BrowserTab, label: Str, by_touch: Bool) {
@@ -108,4 +103,18 @@ test "so it does on an offer that the first press changes, and on one of several
   }
 
   expect_one_press(once, twice, label, by_touch)
+}
+
+test "after one click or a double one, the keyboard goes on from the same button" {
+  (is_double, (label, left)) = (
+    each(false, true),
+    each(
+      ("Move Left washer right", "Forearm, Right washer, Left washer"),
+      ("Remove Left washer from the row", "Right washer"),
+    ),
+  )
+  tab = open_tab("/")
+  if is_double { press_twice(tab, label, false) } else { press(tab, label) }
+  tab.press("enter")
+  expect row_names(tab).join(", ") == left
 }

@@ -160,7 +160,9 @@ pub const no_offers =
 pub const about_distance =
   "These only put this distance right. Check the joint's fit before you reprint."
 
-pub const about_new_offers = "The offers have changed for the range that you typed, so no size was changed."
+pub const about_new_offers =
+  "The offers have changed for the range that you typed, so no size was changed."
+
 pub const about_binding = "Reprints that could make the joint bind, or bind more, are left out."
 pub const about_shape = "Reprints that could spoil a part's shape are left out."
 

@@ -71,7 +71,8 @@ view Resizing(gap: Gap, by: Int) {
     } else if not others_miss_in_layers and not others_could_bind and not others_could_spoil {
       <p>"No one printed part in the chain can take all of that, so look at the others."</p>
     }
-    for offer in shown key offer.step.at {
+    // A new size gets a new button, so that the rest of a double click can't take it unseen.
+    for offer in shown key (offer.step.at, offer.resized.limits.size) {
       <OfferButton offer={offer} height={height} on.press={take_offer(offer, shown)}/>
     }
     if others_miss_in_layers {

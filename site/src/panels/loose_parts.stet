@@ -1,4 +1,5 @@
 // The row's parts from left to right, with the buttons that change them.
+import browser
 import icons { Icon }
 import ../bench
 import ../rules/rearranging { Losses }
@@ -58,9 +59,9 @@ view PartCard(at: Size, part: LoosePart) {
       <IconButton label="Rename or switch {part.name}" on.click={tools.edit_part(at)}>
         <Icon name={icons.pencil}/>
       </IconButton>
-      <IconButton label="Remove {part.name} from the row" on.click={tools.remove_part(at)}>
+      <ChangeButton label="Remove {part.name} from the row" on.press={tools.remove_part(at)}>
         <Icon name={icons.trash_2}/>
-      </IconButton>
+      </ChangeButton>
     </span>
   </div>
 }
@@ -69,12 +70,33 @@ view PartCard(at: Size, part: LoosePart) {
 view MoveButton(at: Size, name: Str, toward: Facing) {
   to = if toward == :left { at - 1 } else { at + 1 }
 
-  <IconButton
+  <ChangeButton
     id="move-{at}-{toward.name}"
     label="Move {name} {toward.name}"
-    on.click={if tools.move_part(at, toward) { Window.focus("move-{to}-{toward.name}") }}
+    on.press={if tools.move_part(at, toward) { Window.focus("move-{to}-{toward.name}") }}
   >
     <Icon name={if toward == :left { icons.arrow_left } else { icons.arrow_right }}/>
+  </ChangeButton>
+}
+
+// Stet drops the rest of a double click or tap if its first half puts another control in its place.
+// So a press by mouse or finger makes this a new button. A key's click has a count of 0.
+view ChangeButton(label: Str, children: view(), on.press, id: HtmlName? = none) {
+  var pointer_presses = 0
+
+  // The new button gets the focus that the old one had, and a dropped click doesn't move it.
+  <IconButton
+    key={@pointer_presses}
+    id={id}
+    label={label}
+    on.mount={if @pointer_presses > 0 { element.focus(prevent_scroll: true) }}
+    on.mousedown={if event.click_count > 1 { event.prevent_default() }}
+    on.click={
+      if event.click_count > 0 { @pointer_presses += 1 }
+      on.press()
+    }
+  >
+    children()
   </IconButton>
 }
 

@@ -28,7 +28,7 @@ pub view Touching(touches: [Step]) {
     </p>
   </div>
   <ul class="marks">
-    for step in touches key step.at { <Removable link={step.link} role={:across_gap}/> }
+    for step in touches key step.link { <Removable link={step.link} role={:across_gap}/> }
   </ul>
 }
 
@@ -80,7 +80,7 @@ view Branch(title: Str, role: Role, own: [Step], other: [Step]) {
   <section class="role-{role.name}">
     <h3>{title}</h3>
     <ul class="marks">
-      for step in own.filter(step => not other.any(it => it.at == step.at)) key step.at {
+      for step in own.filter(step => not other.any(it => it.at == step.at)) key step.link {
         <Removable link={step.link} role={role}/>
       }
     </ul>
