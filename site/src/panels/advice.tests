@@ -206,3 +206,12 @@ test "a typed range that leaves the offers alone is a step of its own, and a ref
       ]
   }
 }
+
+test "an offer is taken at one press after a refused range has been typed back as it was" {
+  by_touch = each(false, true)
+  tab = open_tab("/")
+  want(tab, "Smallest", "0.2x")
+  tab.type("Smallest gap wanted", "0.10")
+  press_hub_offer(tab, by_touch)
+  expect size_of(tab, "B") == "28.21" and tab.count(css(".answer [role=alert]")) == 0
+}

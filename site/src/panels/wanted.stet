@@ -18,7 +18,9 @@ var typed = Typed {}
 var problem: Text? = none
 
 live in_use = Typed.of(bench.study.gap?.wanted else Wanted {})
-pub live has_typing = @typed != @in_use
+
+// Typing that mends a refused range is still to be entered, even if it's the range in use again.
+pub live has_typing = @typed != @in_use or @problem is not none
 
 fn drop_typing() {
   @typed = @in_use

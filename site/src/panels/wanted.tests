@@ -55,3 +55,14 @@ test "a field that goes while it has the focus gives its range to no other gap" 
   expect range(tab) == "0.00 to " and range(other) == "0.00 to "
   expect tab.is_disabled("Undo") and other.is_enabled("Undo")
 }
+
+test "Ctrl+Z goes on back, even when a step takes away the field that it was pressed in" {
+  tab = open_tab("/")
+  expect tab.bounding_box(css(".answer")).width > 0.0
+  resize_hub(tab, "28.21")
+  steps.pick_gap(tab, "Left cheek, boss", "Right cheek, boss")
+  want(tab, "Smallest", "2")
+  tab.type("Largest gap wanted", "50")
+  for _ in 0..4 { tab.press("ctrl+z") }
+  expect size_of(tab, "B") == "28.50" and range(tab) == "0.10 to 1.00"
+}
