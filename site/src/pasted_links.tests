@@ -1,6 +1,7 @@
 // Links are pasted into one tab, in between changes, against a plain record of each joint's past.
 import random
 import test_tabs { BrowserTab, css, open_tab, role }
+import ./history { Past }
 import ./rules/sharing { Shared }
 import ./rules/study { Study }
 import ./samples/samples { Sample }
@@ -10,23 +11,11 @@ with test_tabs
 
 const notes = "Notes for whoever makes the parts"
 
-// A joint's notes after each step, which tell its versions apart. The example's are blank.
-data Past { versions: List<Text> = [""], at: Int = 0 }
-
-fn Past.now(self) -> Text { @versions[@at] }
-
-fn Past.change_to(edit self, version: Str) {
-  if version == @now() { return }
-  @versions.truncate(@at + 1)
-  @versions.push(version)
-  @at += 1
-}
-
 fn fragment_for(sample: Sample, version: Str) -> Text {
   sharing.pack(Shared { sample, study: Study { ..samples.example(sample), notes: version } })
 }
 
-fn paste_link(tab: BrowserTab, joint: Sample, edit past: Past, version: Str, answer: Str) {
+fn paste_link(tab: BrowserTab, joint: Sample, edit past: Past<Text>, version: Str, answer: Str) {
   tab.visit("/#{fragment_for(joint, version)}")
   asks = past.now() != "" and past.now() != version
   expect tab.count(css("dialog")) == Int(asks)
@@ -40,7 +29,9 @@ test "however the page was opened, a link that changes a joint is one step, and 
   example = fragment_for(:elbow, "")
   tab = open_tab(["/", "/#{example}", "/?", "/?from=chat#top", "/?from=chat#{example}"][start])
   var rng = random.new(start)
-  var pasts = Sample.all.map(_ => Past {})
+
+  // A joint's notes tell its versions apart. The example's are blank.
+  var pasts = Sample.all.map(_ => Past<Text> { versions: [""] })
   for turn in 0..24 {
     joint = Sample.all[rng.below(3)]
     edit past = pasts[Int(joint)]
@@ -52,9 +43,9 @@ test "however the page was opened, a link that changes a joint is one step, and 
         tab.click(if joint == :elbow { "Gripper" } else { "Elbow" })
       }
       1 => tab.visit("/#{fragment_for(joint, "cut short").first_bytes(99)}")
-      2 if past.at > 0 => {
+      2 if past.can_undo() => {
         press(tab, "Undo")
-        past.at -= 1
+        past.undo()
       }
       else => {
         version = ["", past.now(), "link {turn}", "link {turn}"][rng.below(4)]
@@ -65,7 +56,7 @@ test "however the page was opened, a link that changes a joint is one step, and 
 
     tab.click(joint.label)
     expect tab.value(notes) == past.now()
-    expect tab.is_enabled(role(:button, "Redo")) == (past.at < past.versions.size - 1)
+    expect tab.is_enabled(role(:button, "Redo")) == past.can_redo()
   }
 
   for joint in Sample.all {

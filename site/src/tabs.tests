@@ -1,6 +1,7 @@
 // Two tabs share what's saved. Neither may undo the other's work, or lose its own for no reason.
 import random
 import test_tabs { BrowserTab, css, open_tab, role }
+import ./history { Past }
 import ./samples/samples { Sample }
 import ./steps { press }
 
@@ -8,39 +9,39 @@ with test_tabs
 
 const notes = "Notes for whoever makes the parts"
 
-// A joint's notes after each step that can be undone or redone, and the tab that took those steps.
-data Past { versions: List<Text> = [""], at: Int = 0, author: Int? = none }
-
 test "a tab can undo and redo its work on a joint until another changes that same joint" {
   set_time_limit(2m)
   var rng = random.new(each(0..3))
   tabs = [open_tab("/"), open_tab("/")]
-  var pasts = Sample.all.map(_ => Past {})
+
+  // Each joint's notes after each step that can be undone or redone, and the tab that took those.
+  var pasts = Sample.all.map(_ => Past<Text> { versions: [""] })
+  var authors = List.filled<Int?>(Sample.all.size, none)
   for turn in 0..30 {
     (who, joint) = (rng.below(2), Sample.all[rng.below(3)])
     tab = tabs[who]
     edit past = pasts[Int(joint)]
     tab.click(joint.label)
 
-    can_undo = past.author == who and past.at > 0
-    can_redo = past.author == who and past.at < past.versions.size - 1
+    is_author = authors[Int(joint)] == who
+    (can_undo, can_redo) = (is_author and past.can_undo(), is_author and past.can_redo())
     expect tab.is_enabled(role(:button, "Undo")) == can_undo
     expect tab.is_enabled(role(:button, "Redo")) == can_redo
 
     if can_redo and rng.below(2) == 0 {
       press(tab, "Redo")
-      past.at += 1
+      past.redo()
     } else if can_undo and rng.below(3) > 0 {
       press(tab, "Undo")
-      past.at -= 1
+      past.undo()
     } else {
       write(tab, "{turn}")
-      first = if past.author == who { 0 } else { past.at }
-      versions = past.versions[first..past.at + 1] + ["{turn}"]
-      past = Past { at: versions.size - 1, versions, author: who }
+      if not is_author { past = Past { versions: [past.now()] } }
+      past.change_to("{turn}")
+      authors[Int(joint)] = who
     }
 
-    expect tab.value(notes) == past.versions[past.at]
+    expect tab.value(notes) == past.now()
   }
 }
 

@@ -2,6 +2,7 @@
 // changes.
 import random
 import test_tabs { BrowserTab, css, open_tab, role }
+import ./history { Past }
 import ./model { mm }
 import ./steps { press, size_of }
 
@@ -11,46 +12,34 @@ const notes = "Notes for whoever makes the parts"
 const fields = ["Smallest gap wanted", "Largest gap wanted"]
 
 data Version { notes: Text = "", hub: Int = 28_500, range: List<Int> = [100, 1000] }
-data Past { versions: List<Version> = [Version {}], at: Int = 0 }
 
-fn Past.now(self) -> Version { @versions[@at] }
-fn Past.undo(edit self) { @at = max(@at - 1, 0) }
-fn Past.redo(edit self) { @at = min(@at + 1, @versions.size - 1) }
-
-fn Past.change(edit self, make_change: fn(edit Version)) {
-  var changed = @now()
-  make_change(edit changed)
-  if changed == @now() { return }
-  @versions.truncate(@at + 1)
-  @versions.push(changed)
-  @at += 1
-}
-
-fn check(tab: BrowserTab, past: Past) {
+fn check(tab: BrowserTab, past: Past<Version>) {
   now = past.now()
   expect tab.value(notes) == now.notes and size_of(tab, "B") == mm(now.hub)
   expect fields.map(field => tab.value(field)) == now.range.map(it => mm(it))
-  expect tab.is_enabled(role(:button, "Undo")) == (past.at > 0)
-  expect tab.is_enabled(role(:button, "Redo")) == (past.at < past.versions.size - 1)
+  expect tab.is_enabled(role(:button, "Undo")) == past.can_undo()
+  expect tab.is_enabled(role(:button, "Redo")) == past.can_redo()
 }
 
 // The largest is always over 1, and the smallest is always under.
-fn enter_range(tab: BrowserTab, edit past: Past, end: Int, tenths: Int) {
+fn enter_range(tab: BrowserTab, edit past: Past<Version>, end: Int, tenths: Int) {
   tab.type(fields[end], "{end}.{tenths}")
   tab.press("enter")
-  past.change(it => it.range[end] = 1000 * end + 100 * tenths)
+  var changed = past.now()
+  changed.range[end] = 1000 * end + 100 * tenths
+  past.change_to(changed)
 }
 
-fn resize_hub(tab: BrowserTab, edit past: Past, size: Int) {
+fn resize_hub(tab: BrowserTab, edit past: Past<Version>, size: Int) {
   steps.resize(tab, "B", mm(size))
-  past.change(it => it.hub = size)
+  past.change_to(Version { ..past.now(), hub: size })
 }
 
 test "the keys take changes back latest first, and skip none, wherever they're pressed" {
   set_time_limit(3m)
   var rng = random.new(each(0..4))
   tab = open_tab("/")
-  var past = Past {}
+  var past = Past { versions: [Version {}] }
   for turn in 0..40 {
     end = rng.below(2)
     match rng.below(10) {
@@ -58,7 +47,7 @@ test "the keys take changes back latest first, and skip none, wherever they're p
       // keys.
       0 | 1 => {
         tab.type(notes, "{turn}")
-        past.change(it => it.notes = "{turn}")
+        past.change_to(Version { ..past.now(), notes: "{turn}" })
         if rng.below(2) == 0 {
           resize_hub(tab, edit past, 28_000 + turn)
         } else {
