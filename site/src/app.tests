@@ -1,4 +1,5 @@
 import test_tabs { css, open_tab }
+import ./steps { open_phone }
 
 with test_tabs
 
@@ -62,10 +63,7 @@ test "two competing chains are both drawn, with no answer" {
 }
 
 test "each joint fits a phone, and can be marked with a finger" {
-  tab = test_tabs.open_blank_tab()
-  tab.add_touch_screen()
-  tab.resize(360, 740)
-  tab.visit("/")
+  tab = open_phone("/", 740)
   for joint in ["Gripper", "Elbow", "Shoulder"] {
     tab.tap(joint)
     expect not tab.overflows_horizontally(css("html"))

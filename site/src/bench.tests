@@ -1,13 +1,11 @@
 import test_tabs { css, open_tab }
-import ./steps { gap_label, press, resize_hub }
+import ./steps { elbow_label, gap_label, notes, press, resize }
 
 with test_tabs
 
-const as_it_comes = "Gap −0.19 to 0.59"
-
 test "marks and the open joint outlast a reload" {
   tab = open_tab("/")
-  resize_hub(tab, "28")
+  resize(tab, "B", "28")
   tab.click("Gripper")
   tab.reload()
   expect gap_label(tab) == "Gap: two chains"
@@ -17,34 +15,33 @@ test "marks and the open joint outlast a reload" {
 
 test "each joint has its own history, and saving no change isn't a step" {
   tab = open_tab("/")
-  resize_hub(tab, "28.5")
+  resize(tab, "B", "28.5")
   expect tab.is_disabled("Undo")
-  resize_hub(tab, "28")
+  resize(tab, "B", "28")
   tab.click("Shoulder")
   expect tab.is_disabled("Undo")
   tab.click("Elbow")
   tab.press("ctrl+z")
-  expect gap_label(tab) == as_it_comes and tab.is_disabled("Undo")
+  expect gap_label(tab) == elbow_label and tab.is_disabled("Undo")
   press(tab, "Redo")
   expect gap_label(tab) == "Gap 0.31 to 1.09" and tab.is_disabled("Redo")
 }
 
 test "starting over can be undone" {
   tab = open_tab("/")
-  resize_hub(tab, "28")
+  resize(tab, "B", "28")
   tab.click("Start over")
   tab.click("Clear all marks")
   expect tab.count(css(".board .label, .board .touch")) == 0
   tab.click("Start over")
   tab.click("Restore the example")
-  expect gap_label(tab) == as_it_comes
+  expect gap_label(tab) == elbow_label
   press(tab, "Undo")
   press(tab, "Undo")
   expect gap_label(tab) == "Gap 0.31 to 1.09"
 }
 
 test "clearing the marks keeps the notes, and restoring the example doesn't" {
-  notes = "Notes for whoever makes the parts"
   tab = open_tab("/")
   tab.type(notes, "PETG, 0.2 layers")
   tab.click("Start over")
@@ -52,21 +49,21 @@ test "clearing the marks keeps the notes, and restoring the example doesn't" {
   expect tab.count(css(".board .label, .board .touch")) == 0
   expect tab.is_visible("Which gap matters?") and tab.value(notes) == "PETG, 0.2 layers"
   press(tab, "Undo")
-  expect gap_label(tab) == as_it_comes and tab.value(notes) == "PETG, 0.2 layers"
+  expect gap_label(tab) == elbow_label and tab.value(notes) == "PETG, 0.2 layers"
   press(tab, "Redo")
   tab.reload()
   expect tab.is_visible("Which gap matters?") and tab.value(notes) == "PETG, 0.2 layers"
   tab.click("Start over")
   tab.click("Restore the example")
-  expect gap_label(tab) == as_it_comes and tab.value(notes) == ""
+  expect gap_label(tab) == elbow_label and tab.value(notes) == ""
 }
 
 test "one tab can't undo or save over what another has done" {
   first = open_tab("/")
   second = open_tab("/")
-  resize_hub(first, "28")
+  resize(first, "B", "28")
   press(first, "Change B, Forearm hub")
-  resize_hub(second, "28.2")
+  resize(second, "B", "28.2")
   expect gap_label(first) == "Gap 0.11 to 0.89"
   expect first.is_disabled("Undo") and first.count(css("dialog")) == 0
   second.click("Gripper")
@@ -78,22 +75,21 @@ test "saved marks that don't suit the drawing are set aside" {
   tab = open_tab("/")
   tab.store(:local, "studies", damaged)
   tab.reload()
-  expect gap_label(tab) == as_it_comes
-  resize_hub(tab, "28")
+  expect gap_label(tab) == elbow_label
+  resize(tab, "B", "28")
   expect tab.stored(:local, "studies.unread") == damaged
 }
 
 test "the page goes on working when the browser won't save" {
   tab = open_tab("/")
   tab.set_storage_full(true)
-  resize_hub(tab, "28")
+  resize(tab, "B", "28")
   expect gap_label(tab) == "Gap 0.31 to 1.09"
 }
 
 test "a run of typing in the notes is kept, and undone as one step" {
-  notes = "Notes for whoever makes the parts"
   tab = open_tab("/")
-  resize_hub(tab, "28")
+  resize(tab, "B", "28")
   tab.type(notes, "PETG")
   tab.type(notes, "PETG, please")
   press(tab, "Undo")

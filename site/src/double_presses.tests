@@ -1,6 +1,6 @@
 // A double click or tap is one press, whatever has come under the pointer by its second half.
 import test_tabs { BrowserTab, css, open_tab, role, wait }
-import ./steps { extremes, press, row_names }
+import ./steps { elbow_figures, extremes, move_to_chromium, press, row_names }
 
 with test_tabs
 
@@ -33,7 +33,7 @@ test "a double click or tap removes one part, or moves it one place" {
   expect row_names(tab) == ["Forearm", "Right washer"]
   expect extremes(tab) == ["1.43 mm", "1.90 mm", "2.17 mm"]
   press(tab, "Undo")
-  expect extremes(tab) == ["−0.19 mm", "0.30 mm", "0.59 mm"] and tab.is_disabled("Undo")
+  expect extremes(tab) == elbow_figures and tab.is_disabled("Undo")
 
   press_twice(tab, "Move Left washer right", by_touch)
   expect row_names(tab) == ["Forearm", "Left washer", "Right washer"]
@@ -42,7 +42,9 @@ test "a double click or tap removes one part, or moves it one place" {
 test "two clicks on one spot, a second apart, remove two parts" {
   tab = open_tab("/")
   tab.hover(role(:button, "Remove Left washer from the row"))
-  expect tab.bounding_box(css(".app")).width > 0.0
+
+  // The next part only slides under the pointer where there's layout.
+  move_to_chromium(tab)
   for _ in 0..2 {
     tab.pointer_down()
     tab.pointer_up()

@@ -6,7 +6,7 @@ import ./rules/rearranging
 import ./rules/sharing { Shared }
 import ./rules/study { Study }
 import ./samples/samples { Sample }
-import ./steps { fill_limits, press, row_names }
+import ./steps { fill_limits, move_to_chromium, open_phone, press, row_names }
 
 with test_tabs
 
@@ -66,13 +66,14 @@ test "no labels overlap, and only the drawing shortens a name" {
   }
 }
 
-// Asking for a box moves the test to Chromium, which refuses a click on something that's covered.
 test "every face and ring can be picked" {
   set_time_limit(3m)
   sample = each(Sample.elbow, :shoulder, :gripper)
   section = drafting.draw(samples.joint(sample), full_row(sample).row)
   tab = open_tab(address_of(sample))
-  expect tab.bounding_box(css(".board")).width > 0.0
+
+  // Only Chromium refuses a click on something that's covered.
+  move_to_chromium(tab)
   for face in section.faces {
     press(tab, face.name)
     expect tab.texts(css(".hint b")) == [face.name]
@@ -90,10 +91,7 @@ test "every face and ring can be picked" {
 
 test "a full row fits a phone, and can be changed with a finger" {
   set_time_limit(2m)
-  tab = test_tabs.open_blank_tab()
-  tab.add_touch_screen()
-  tab.resize(360, 640)
-  tab.visit(address_of(:elbow))
+  tab = open_phone(address_of(:elbow), 640)
   expect not tab.overflows_horizontally(css("html"))
 
   // The refusal is in view, though the row runs on below the screen.

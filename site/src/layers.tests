@@ -4,8 +4,8 @@ import ./model { mm }
 import ./samples/samples { Sample }
 import ./session
 import ./steps {
-  add_part, copy_address, extremes, offers, pick_gap, press, remove_dimension, remove_part,
-  resize_hub, want,
+  add_part, copy_address, elbow_figures, extremes, heading, offers, open_phone, pick_gap, press,
+  remove_dimension, remove_part, resize, sentences, want,
 }
 import ./written { about_binding, about_distance, about_layers, expect_screen, some_offers }
 
@@ -13,12 +13,9 @@ with test_tabs
 
 const exact_offers: List<Text> = ["A 40.29", "B 28.21", "C 3.71"]
 const in_tenths: List<Text> = ["A 40.30", "B 28.20", "C 3.70"]
-const as_it_comes: List<Text> = ["−0.19 mm", "0.30 mm", "0.59 mm"]
 
 fn choose(tab: BrowserTab, height: Str) { tab.type("Layer height", height) }
 fn layers(tab: BrowserTab) -> List<Text> { tab.texts(css(".offer .layers")) }
-fn heading(tab: BrowserTab) -> Text { tab.texts(css(".advice h3")).join("") }
-fn sentences(tab: BrowserTab) -> List<Text> { tab.texts(css(".advice p")) }
 
 test "the elbow's offers come in whole layers, and taking one is a step for Undo" {
   tab = open_tab("/")
@@ -28,7 +25,7 @@ test "the elbow's offers come in whole layers, and taking one is a step for Undo
   choose(tab, "0.10 mm")
   expect offers(tab) == in_tenths and layers(tab) == ["403 layers", "282 layers", "37 layers"]
   expect heading(tab) == "Open the gap by 0.29 mm" and sentences(tab) == [some_offers]
-  expect extremes(tab) == as_it_comes and tab.is_disabled(role(:button, "Undo"))
+  expect extremes(tab) == elbow_figures and tab.is_disabled(role(:button, "Undo"))
 
   press(tab, "Make B 28.20 mm, 282 layers")
   expect tab.has_text(css(".board .label", showing: "28.20"), "28.20 +0.15/−0.05")
@@ -43,7 +40,7 @@ test "the elbow's offers come in whole layers, and taking one is a step for Undo
 
 test "it's the new size that's in whole layers, and not the change" {
   tab = open_tab("/")
-  resize_hub(tab, "28.40")
+  resize(tab, "B", "28.40")
   expect offers(tab) == ["A 40.19", "B 28.21", "C 3.81"]
   choose(tab, "0.20 mm")
   expect offers(tab) == ["A 40.20", "B 28.20", "C 3.80"]
@@ -90,7 +87,7 @@ test "a size that's already whole stays, and one that's typed isn't rounded" {
   expect offers(tab) == in_tenths
   choose(tab, "0.10 mm")
   expect offers(tab) == in_tenths
-  resize_hub(tab, "28.123")
+  resize(tab, "B", "28.123")
   expect tab.has_text(css(".board .label", showing: "28.123"), "28.123 +0.15/−0.05")
   expect extremes(tab) == ["0.187 mm", "0.677 mm", "0.967 mm"] and tab.is_visible("It fits")
 }
@@ -124,7 +121,7 @@ test "a reprint that no whole number of layers would suit is left out, and the p
 
 test "a reprint that would bind only once it's in whole layers is left out" {
   tab = open_tab("/")
-  resize_hub(tab, "28.21")
+  resize(tab, "B", "28.21")
   pick_gap(tab, "Left cheek, boss", "Right cheek, boss")
   want(tab, "Largest", "32.10")
   expect offers(tab) == ["A 39.90", "C 4.10", "D 4.10"]
@@ -137,11 +134,11 @@ test "a reprint that would bind only once it's in whole layers is left out" {
 
 test "one layer is written in the singular" {
   tab = open_tab("/")
-  resize_hub(tab, "31.60")
+  resize(tab, "B", "31.60")
   choose(tab, "0.30 mm")
   want(tab, "Largest", "")
   expect offers(tab)[2] == "C 0.60" and layers(tab)[2] == "2 layers"
-  resize_hub(tab, "31.70")
+  resize(tab, "B", "31.70")
   expect offers(tab)[2] == "C 0.30" and layers(tab)[2] == "1 layer"
 }
 
@@ -194,7 +191,7 @@ test "a link neither carries the height nor changes it" {
   tab = open_tab(address)
   expect tab.value("Layer height") == "any_size" and offers(tab) == exact_offers
   choose(tab, "0.15 mm")
-  resize_hub(sender, "28.40")
+  resize(sender, "B", "28.40")
   tab.visit(copy_address(sender))
   expect offers(tab) == ["A 40.20", "B 28.20", "C 3.75"]
 }
@@ -269,7 +266,7 @@ test "a height can be chosen when the browser has no room to save it" {
 
 test "two tabs share the height, and choosing it costs neither its Undo or its open form" {
   (one, other) = (open_tab("/"), open_tab("/"))
-  resize_hub(one, "28.40")
+  resize(one, "B", "28.40")
   press(one, "Change A")
   choose(other, "0.20 mm")
   expect one.count(css("dialog")) == 1
@@ -283,7 +280,7 @@ test "two tabs share the height, and choosing it costs neither its Undo or its o
 test "the keyboard steps through the heights, and Ctrl+Z still undoes from there" {
   tab = open_tab("/")
   tab.resize(1280, 900)
-  resize_hub(tab, "28.40")
+  resize(tab, "B", "28.40")
   tab.focus("Make A 40.19 mm")
   tab.press("shift+tab")
   for count in ["402 layers", "268 layers", "201 layers", "134 layers"] {
@@ -292,14 +289,11 @@ test "the keyboard steps through the heights, and Ctrl+Z still undoes from there
   }
 
   tab.press("ctrl+z")
-  expect extremes(tab) == as_it_comes and tab.value("Layer height") == "microns_300"
+  expect extremes(tab) == elbow_figures and tab.value("Layer height") == "microns_300"
 }
 
 test "the longest offers fit a phone, and can be taken with a finger" {
-  tab = test_tabs.open_blank_tab()
-  tab.add_touch_screen()
-  tab.resize(360, 740)
-  tab.visit("/")
+  tab = open_phone("/", 740)
   choose(tab, "0.10 mm")
   want(tab, "Largest", "")
   want(tab, "Smallest", "9959.76")

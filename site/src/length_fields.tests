@@ -1,20 +1,12 @@
 // A field for a length shows all that's in it, as Chromium lays it out.
 import test_tabs { BrowserTab, css }
-import ./steps { press }
+import ./steps { open_on_screen, press }
 
 with test_tabs
 
 const size = "#dimension-size"
 const over = "#dimension-over"
 const under = "#dimension-under"
-
-fn open_at(width: Int, has_touch: Bool) -> BrowserTab {
-  tab = test_tabs.open_blank_tab()
-  if has_touch { tab.add_touch_screen() }
-  tab.resize(width, 640)
-  tab.visit("/")
-  tab
-}
 
 // Gives what the field holds, and fails if any of that is cut off.
 fn shown_in(tab: BrowserTab, field: Str) -> Text {
@@ -27,7 +19,7 @@ fn limits_shown(tab: BrowserTab) -> List<Text> { [size, over, under].map(it => s
 test "a form shows the whole of its size and errors, on a phone too" {
   set_time_limit(2m)
   width = each(320, 360, 390, 412, 480, 1400)
-  tab = open_at(width, width < 1400)
+  tab = open_on_screen("/", width, 640, has_touch: width < 1400)
   press(tab, "Change B")
   expect limits_shown(tab) == ["28.50", "0.15", "0.05"]
   tab.click("Cancel")
@@ -49,7 +41,7 @@ const many_widths = List.filled_by(30, i => 320 + 10 * i) + [768, 991, 992, 1400
 
 test "at any width, every length of eight characters shows whole, and every button can be reached" {
   set_time_limit(3m)
-  tab = open_at(320, each(true, false))
+  tab = open_on_screen("/", 320, 640, has_touch: each(true, false))
   opener = each("Change B", "Add a part between Left washer and Forearm")
 
   // A unit's letters are wider than digits, so the last of these is the widest length.

@@ -5,11 +5,9 @@ import ./history { Past }
 import ./rules/sharing { Shared }
 import ./rules/study { Study }
 import ./samples/samples { Sample }
-import ./steps { press }
+import ./steps { notes, press }
 
 with test_tabs
-
-const notes = "Notes for whoever makes the parts"
 
 fn fragment_for(sample: Sample, version: Str) -> Text {
   sharing.pack(Shared { sample, study: Study { ..samples.example(sample), notes: version } })

@@ -3,7 +3,7 @@
 import random
 import test_tabs { css, open_tab, wait }
 import ./model { Model, mm }
-import ./steps { offers, press, range, size_of }
+import ./steps { move_to_chromium, offers, press, range, size_of }
 import ./written { about_new_offers }
 
 with test_tabs
@@ -23,7 +23,7 @@ test "an offer sets just the size that it showed, for the range that was typed, 
   tab = open_tab("/")
 
   // A press can only miss where there's layout.
-  expect tab.bounding_box(css(".answer")).width > 0.0
+  move_to_chromium(tab)
   if layer is some(microns) { tab.type("Layer height", "{mm(microns)} mm") }
   letters = ["A", "B", "C", "D", "E", "F"]
   sizes = letters.map(letter => "{letter} {size_of(tab, letter)}")

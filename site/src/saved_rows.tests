@@ -2,7 +2,7 @@
 // have can't be updated.
 import codec
 import test_tabs { BrowserTab, css, open_tab }
-import ./steps { extremes, gap_label, press }
+import ./steps { elbow_label, extremes, gap_label, press }
 
 with test_tabs
 
@@ -73,7 +73,7 @@ test "a row that couldn't have been made is damaged" {
   is_linked = each(true, false)
   tab = if is_linked { open_linked("elbow", study) } else { open_saved("elbow", study) }
   expect tab.is_visible(if is_linked { damaged_link } else { unreadable })
-  expect gap_label(tab) == "Gap −0.19 to 0.59"
+  expect gap_label(tab) == elbow_label
 }
 
 test "a full row isn't damaged, and nor is a gripper's clearance at any place" {

@@ -97,8 +97,7 @@ fn Session.save_form(self, sizes: Sizes) {
 }
 
 pub fn Session.remove_dimension(edit self, letter: Str) {
-  press(@tab, "Change {letter}")
-  @tab.click(css("dialog .remove"))
+  steps.remove_dimension(@tab, letter)
   @change((edit joint) => joint.marks.retain(mark => mark.letter != letter))
 }
 

@@ -1,11 +1,37 @@
-// Steps that several page tests take.
+// Steps that several page tests take, and what they read back.
 import test_tabs { BrowserTab, css, role }
+
+pub const notes = "Notes for whoever makes the parts"
+
+// The gap in the elbow's example, whose hub is dimension B and is 28.50.
+pub const elbow_label = "Gap −0.19 to 0.59"
+pub const elbow_figures: List<Text> = ["−0.19 mm", "0.30 mm", "0.59 mm"]
+
+pub fn open_on_screen(address: Str, width: Int, height: Int, has_touch: Bool) -> BrowserTab {
+  tab = test_tabs.open_blank_tab()
+  if has_touch { tab.add_touch_screen() }
+  tab.resize(width, height)
+  tab.visit(address)
+  tab
+}
+
+pub fn open_phone(address: Str, height: Int) -> BrowserTab {
+  open_on_screen(address, 360, height, has_touch: true)
+}
+
+// A test runs in a simulated browser until it asks for something that needs layout.
+pub fn move_to_chromium(tab: BrowserTab) { _ = tab.bounding_box(css(".app")) }
 
 // A face's tooltip has the same words as its handle, so this asks for the button.
 pub fn press(tab: BrowserTab, label: Str) { tab.click(role(:button, label)) }
 
 pub fn extremes(tab: BrowserTab) -> List<Text> { tab.texts(css(".answer dd")) }
 pub fn gap_label(tab: BrowserTab) -> Text { tab.texts(css(".board .label.of-gap")).join("") }
+pub fn headline(tab: BrowserTab) -> Text { tab.texts(css(".answer h2")).join("") }
+
+// The advice's heading, and what it says round its offers.
+pub fn heading(tab: BrowserTab) -> Text { tab.texts(css(".advice h3")).join("") }
+pub fn sentences(tab: BrowserTab) -> List<Text> { tab.texts(css(".advice p")) }
 
 pub fn pick_gap(tab: BrowserTab, one: Str, other: Str) {
   tab.click("Pick the gap")
@@ -33,13 +59,6 @@ pub fn copy_address(tab: BrowserTab) -> Text {
   tab.click("Copy link")
   link = tab.copied() else panic("nothing was copied")
   "/#{link.cut('#').1 else panic("the link has no marks")}"
-}
-
-// Gives the elbow's hub a new size. As it comes, that's 28.50, for a gap of −0.19 to 0.59.
-pub fn resize_hub(tab: BrowserTab, size: Str) {
-  press(tab, "Change B, Forearm hub")
-  tab.type(css("#dimension-size"), size)
-  tab.click("Save")
 }
 
 pub fn resize(tab: BrowserTab, letter: Str, size: Str) {

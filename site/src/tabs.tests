@@ -3,11 +3,9 @@ import random
 import test_tabs { BrowserTab, css, open_tab, role }
 import ./history { Past }
 import ./samples/samples { Sample }
-import ./steps { press }
+import ./steps { notes, press }
 
 with test_tabs
-
-const notes = "Notes for whoever makes the parts"
 
 test "a tab can undo and redo its work on a joint until another changes that same joint" {
   set_time_limit(2m)

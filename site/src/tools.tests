@@ -1,5 +1,5 @@
 import test_tabs { css, open_tab, role }
-import ./steps { extremes, gap_label, press }
+import ./steps { elbow_figures, elbow_label, extremes, gap_label, press }
 
 with test_tabs
 
@@ -12,7 +12,7 @@ test "unmarking a touch breaks the chain, and marking it again mends it" {
   expect gap_label(tab) == "Gap: chain broken"
   expect tab.count(css(".answer dd")) == 0 and tab.count(css(".board .touch")) == 4
   press(tab, left_washer_touch)
-  expect gap_label(tab) == "Gap −0.19 to 0.59"
+  expect gap_label(tab) == elbow_label
 }
 
 test "a gap is the same whichever face is picked first" {
@@ -33,7 +33,7 @@ test "the forearm can be pushed the other way, and the gap is the same on that s
   tab.click("Pick the gap")
   press(tab, "Left washer, left face")
   press(tab, "Left cheek, boss")
-  expect extremes(tab) == ["−0.19 mm", "0.30 mm", "0.59 mm"]
+  expect extremes(tab) == elbow_figures
 }
 
 test "a distance between faces that can't collide isn't called a fit" {
@@ -68,7 +68,7 @@ test "a held face is let go by Escape, by itself, by another tool and by another
     expect tab.count(css(".face.held")) == 0
   }
 
-  expect gap_label(tab) == "Gap −0.19 to 0.59"
+  expect gap_label(tab) == elbow_label
 }
 
 test "faces can be picked with the keys" {

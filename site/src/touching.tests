@@ -1,15 +1,14 @@
 // A gap whose only chain is a touch, from the panel to the printout.
 import test_tabs { BrowserTab, css, open_tab, wait }
-import ./steps { copy_address, extremes, fill_limits, gap_label, pick_gap, press, want }
+import ./steps {
+  copy_address, elbow_figures, extremes, fill_limits, gap_label, headline, pick_gap, press, range,
+  want,
+}
 
 with test_tabs
 
 const left_touch = "Left cheek, boss touches Left washer, left face"
 const right_touch = "Right washer, right face touches Right cheek, boss"
-
-const can_bind: List<Text> = ["−0.19 mm", "0.30 mm", "0.59 mm"]
-
-fn headline(tab: BrowserTab) -> Text { tab.texts(css(".answer h2")).join("") }
 
 fn expect_warning(tab: BrowserTab, touch: Str) {
   expect tab.texts(css(".answer .verdict.doubtful > *")) == [
@@ -65,7 +64,7 @@ test "an elbow that can bind isn't said to fit on the side that it's pushed to" 
   expect headline(tab) == "The chain is broken"
   tab.click("Touching faces")
   press(tab, right_touch)
-  expect headline(tab) == "It can bind" and extremes(tab) == can_bind
+  expect headline(tab) == "It can bind" and extremes(tab) == elbow_figures
 }
 
 test "a touch that's marked after the gap warns too, and removing it keeps what's wanted" {
@@ -78,8 +77,8 @@ test "a touch that's marked after the gap warns too, and removing it keeps what'
 
   press(tab, "Remove {right_touch}")
   press(tab, left_touch)
-  expect extremes(tab) == can_bind
-  expect (tab.value("Smallest gap wanted"), tab.value("Largest gap wanted")) == ("0.10", "1.00")
+  expect extremes(tab) == elbow_figures
+  expect range(tab) == "0.10 to 1.00"
   expect tab.count(css(".details .sum, .answer .chart, .answer .advice")) == 3
 }
 

@@ -4,11 +4,10 @@ import random
 import test_tabs { BrowserTab, css, open_tab, role }
 import ./history { Past }
 import ./model { mm }
-import ./steps { press, size_of }
+import ./steps { notes, press, size_of }
 
 with test_tabs
 
-const notes = "Notes for whoever makes the parts"
 const fields = ["Smallest gap wanted", "Largest gap wanted"]
 
 data Version { notes: Text = "", hub: Int = 28_500, range: List<Int> = [100, 1000] }
@@ -30,7 +29,7 @@ fn enter_range(tab: BrowserTab, edit past: Past<Version>, end: Int, tenths: Int)
   past.change_to(changed)
 }
 
-fn resize_hub(tab: BrowserTab, edit past: Past<Version>, size: Int) {
+fn change_hub(tab: BrowserTab, edit past: Past<Version>, size: Int) {
   steps.resize(tab, "B", mm(size))
   past.change_to(Version { ..past.now(), hub: size })
 }
@@ -49,7 +48,7 @@ test "the keys take changes back latest first, and skip none, wherever they're p
         tab.type(notes, "{turn}")
         past.change_to(Version { ..past.now(), notes: "{turn}" })
         if rng.below(2) == 0 {
-          resize_hub(tab, edit past, 28_000 + turn)
+          change_hub(tab, edit past, 28_000 + turn)
         } else {
           enter_range(tab, edit past, end, (past.now().range[end] / 100 + 1) % 10)
         }
@@ -92,7 +91,7 @@ test "in the notes, the keys cover the typing since the last other change, and s
   tab = open_tab("/")
   tab.type(notes, "PETG")
   if each(true, false) {
-    steps.resize_hub(tab, "28.21")
+    steps.resize(tab, "B", "28.21")
   } else {
     steps.want(tab, "Smallest", "0.2")
   }

@@ -1,16 +1,15 @@
 // What the page says when the marks that it saved can't be read.
 import test_tabs { BrowserTab, css, open_tab, wait }
-import ./steps { copy_address, gap_label, press, resize_hub }
+import ./steps { copy_address, elbow_label, gap_label, notes, press, resize }
 
 with test_tabs
 
 const notice = "Your saved marks couldn't be read, so the joints have gone back to their examples."
-const as_it_comes = "Gap −0.19 to 0.59"
 const with_hub_cut = "Gap 0.10 to 0.88"
 
 // Makes a change, and gives the saved text with its end cut off.
 fn damaged_save(tab: BrowserTab) -> Text {
-  resize_hub(tab, "28")
+  resize(tab, "B", "28")
   saved = tab.stored(:local, "studies") else panic("the change was saved")
   saved[..saved.size - 5]
 }
@@ -25,8 +24,8 @@ fn open_damaged() -> BrowserTab {
 test "the notice lasts for the visit, and the damaged text is kept" {
   tab = open_damaged()
   damaged = tab.stored(:local, "studies")
-  expect gap_label(tab) == as_it_comes and tab.is_visible(notice)
-  resize_hub(tab, "28.21")
+  expect gap_label(tab) == elbow_label and tab.is_visible(notice)
+  resize(tab, "B", "28.21")
   tab.click("Gripper")
   tab.click("Elbow")
   tab.press("escape")
@@ -41,7 +40,7 @@ test "the notice lasts for the visit, and the damaged text is kept" {
 test "a notice that's dismissed stays away" {
   tab = open_damaged()
   press(tab, "Dismiss")
-  resize_hub(tab, "28.21")
+  resize(tab, "B", "28.21")
   wait(1s)
   expect not tab.is_visible(notice)
 }
@@ -49,7 +48,7 @@ test "a notice that's dismissed stays away" {
 test "there's no notice on a first visit, or when only the choice of joint is unreadable" {
   tab = open_tab("/")
   expect not tab.is_visible(notice)
-  resize_hub(tab, "28.21")
+  resize(tab, "B", "28.21")
   tab.store(:local, "last-opened", "elb")
   tab.reload()
   expect gap_label(tab) == with_hub_cut and not tab.is_visible(notice)
@@ -66,7 +65,7 @@ test "the notice shows for any text that can't be used" {
 
 test "a link that saves over the damaged text as the page opens doesn't hide the notice" {
   sender = open_tab("/", browser: "sender")
-  resize_hub(sender, "28.21")
+  resize(sender, "B", "28.21")
   first = open_tab("/")
   first.store(:local, "studies", damaged_save(first))
   first.close()
@@ -80,7 +79,7 @@ test "a tab that still has its marks when the text goes bad keeps them, with no 
   tab.store(:local, "studies", damaged, is_heard: each(true, false))
   expect gap_label(tab) == "Gap 0.31 to 1.09"
   tab.click("Gripper")
-  tab.type("Notes for whoever makes the parts", "PLA")
+  tab.type(notes, "PLA")
   tab.click("Elbow")
   expect gap_label(tab) == "Gap 0.31 to 1.09" and not tab.is_visible(notice)
   tab.reload()

@@ -1,5 +1,7 @@
 import test_tabs { BrowserTab, css, open_tab }
-import ../steps { extremes, fill_limits, offers, pick_gap, press, range, resize_hub, size_of, want }
+import ../steps {
+  extremes, fill_limits, offers, pick_gap, press, range, resize, sentences, size_of, want,
+}
 import ../written {
   about_binding, about_new_offers, about_distance, about_shape, no_offers, some_offers,
 }
@@ -7,7 +9,6 @@ import ../written {
 with test_tabs
 
 fn verdict(tab: BrowserTab) -> List<Text> { tab.texts(css(".answer .verdict > *")) }
-fn sentences(tab: BrowserTab) -> List<Text> { tab.texts(css(".advice p")) }
 
 test "each reprint that's offered makes the elbow fit" {
   tab = open_tab("/")
@@ -21,14 +22,14 @@ test "each reprint that's offered makes the elbow fit" {
 
 test "the verdict says by how much a gap misses" {
   tab = open_tab("/")
-  resize_hub(tab, "28")
+  resize(tab, "B", "28")
   expect verdict(tab)
     == ["It can be too loose", "At the loosest, the gap is 0.09 mm more than you want."]
   expect tab.texts(css(".advice h3")) == ["Close the gap by 0.09 mm"]
-  resize_hub(tab, "28.25")
+  resize(tab, "B", "28.25")
   expect verdict(tab)
     == ["It can be too tight", "At the tightest, the gap is 0.04 mm less than you want."]
-  resize_hub(tab, "29.5")
+  resize(tab, "B", "29.5")
   expect verdict(tab) == ["It always binds", "Even at the loosest, the faces overlap by 0.41 mm."]
 }
 
@@ -60,14 +61,14 @@ test "a range that's backward is held until it's mended, and Undo puts the field
   expect tab.count(css(".answer [role=alert]")) == 0
   expect tab.texts(css(".advice h3")) == ["Open the gap by 2.19 mm"]
   press(tab, "Undo")
-  expect (tab.value("Smallest gap wanted"), tab.value("Largest gap wanted")) == ("0.10", "1.00")
+  expect range(tab) == "0.10 to 1.00"
 }
 
 fn pick_bosses(tab: BrowserTab) { pick_gap(tab, "Left cheek, boss", "Right cheek, boss") }
 
 test "no reprint is offered that would make a good elbow bind" {
   tab = open_tab("/")
-  resize_hub(tab, "28.21")
+  resize(tab, "B", "28.21")
   pick_bosses(tab)
   want(tab, "Largest", "31.70")
   expect tab.texts(css(".advice h3")) == ["Close the gap by 0.50 mm"]
@@ -109,7 +110,7 @@ test "a reprint may leave an overlap that's no worse, or one that the marks can'
 
 test "a reprint that leaves the fit alone is still offered" {
   tab = open_tab("/")
-  resize_hub(tab, "28.21")
+  resize(tab, "B", "28.21")
   pick_gap(tab, "Left cheek, outside", "Right cheek, inside")
   want(tab, "Largest", "48.00")
   expect offers(tab) == ["G 7.60"]
@@ -130,15 +131,15 @@ test "no reprint is offered that would bury a boss" {
   tab = open_tab("/")
   measure_over_the_boss(tab)
   want(tab, "Largest", "")
-  resize_hub(tab, "33.00")
+  resize(tab, "B", "33.00")
   expect offers(tab) == ["A 45.09", "B 27.91"]
   expect sentences(tab) == [some_offers, about_shape]
 
   // With G at 11.65 the boss could come out flush, and at 11.64 it always stands out.
-  resize_hub(tab, "31.56")
+  resize(tab, "B", "31.56")
   expect offers(tab) == ["A 43.65", "B 27.91", "D 0.35"]
   expect sentences(tab) == [some_offers, about_shape]
-  resize_hub(tab, "31.55")
+  resize(tab, "B", "31.55")
   expect offers(tab) == ["G 11.64", "A 43.64", "B 27.91"]
   expect sentences(tab) == [some_offers]
 }

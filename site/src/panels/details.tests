@@ -1,5 +1,5 @@
 import test_tabs { BrowserTab, css, open_tab }
-import ../steps { press }
+import ../steps { elbow_figures, notes, press }
 
 with test_tabs
 
@@ -29,7 +29,7 @@ test "every dimension is listed with its limits, and can be changed from the lis
   steps.fill_limits(tab, "9", "3", "3")
   tab.click("Save")
   expect column(tab, "dimensions", 4).ends_with("12.00")
-  expect steps.extremes(tab) == ["−0.19 mm", "0.30 mm", "0.59 mm"]
+  expect steps.extremes(tab) == elbow_figures
 }
 
 test "there's no sum without one chain, and a bare drawing says so" {
@@ -41,8 +41,6 @@ test "there's no sum without one chain, and a bare drawing says so" {
   tab.click("Clear all marks")
   expect tab.is_visible("There are no dimensions yet.")
 }
-
-const notes = "Notes for whoever makes the parts"
 
 test "redoing in one joint's notes doesn't bring in another's" {
   tab = open_tab("/")

@@ -1,5 +1,5 @@
 import test_tabs { BrowserTab, css, open_tab, role }
-import ../steps { extremes, fill_limits, gap_label, press, resize_hub, want }
+import ../steps { elbow_label, extremes, fill_limits, gap_label, press, resize, want }
 
 with test_tabs
 
@@ -93,7 +93,7 @@ test "a doubtful comma is explained in each of a dimension's fields" {
   tab.type(css("#dimension-{field}"), typed)
   tab.click("Save")
   expect tab.texts(css("dialog [role=alert]")) == [about_comma]
-  expect tab.is_focused(css("#dimension-{field}")) and gap_label(tab) == "Gap −0.19 to 0.59"
+  expect tab.is_focused(css("#dimension-{field}")) and gap_label(tab) == elbow_label
 }
 
 test "a doubtful comma is explained at each end of the wanted range" {
@@ -105,9 +105,9 @@ test "a doubtful comma is explained at each end of the wanted range" {
 
 test "a comma with a fourth digit is read, and another mistake keeps its message" {
   tab = open_tab("/")
-  resize_hub(tab, "28,1250")
+  resize(tab, "B", "28,1250")
   expect extremes(tab) == ["0.185 mm", "0.675 mm", "0.965 mm"]
-  resize_hub(tab, "28,12x")
+  resize(tab, "B", "28,12x")
   expect tab.texts(css("dialog [role=alert]"))
     == ["Give millimetres from 0 to 10000, such as 0.25, with up to three decimals."]
 }

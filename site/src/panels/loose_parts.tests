@@ -1,14 +1,12 @@
 import test_tabs { BrowserTab, css, open_tab, role, wait }
 import ../steps {
-  add_part, add_shim, change_part, copy_address, extremes, fill_limits, gap_label, offers, pick_gap,
-  press, remove_dimension, remove_part, row_names, row_news,
+  add_part, add_shim, change_part, copy_address, elbow_figures, extremes, fill_limits, gap_label,
+  headline, offers, pick_gap, press, range, remove_dimension, remove_part, row_names, row_news,
 }
 
 with test_tabs
 
 const no_gap = "No gap is picked now, since its faces have changed order or one has gone."
-
-fn headline(tab: BrowserTab) -> Text { tab.texts(css(".answer h2")).join("") }
 
 // The gap's faces, and whether they're marked as touching, as the ring on the drawing has them.
 fn expect_gap_at(tab: BrowserTab, left: Str, right: Str) {
@@ -108,7 +106,7 @@ test "a shim closes the elbow's gap, and removing it brings back the example" {
   expect extremes(tab) == with_shim and offers(tab) == ["A 40.51", "B 27.99", "C 3.49"]
 
   remove_part(tab, "Shim")
-  expect extremes(tab) == ["−0.19 mm", "0.30 mm", "0.59 mm"] and copy_address(tab) == example
+  expect extremes(tab) == elbow_figures and copy_address(tab) == example
   press(tab, "Undo")
   expect extremes(tab) == with_shim and dimensions(tab).size == 8 and row_names(tab)[1] == "Shim"
 }
@@ -118,7 +116,7 @@ test "a spacer takes a washer's letter and gap, and can be switched and renamed"
   remove_part(tab, "Right washer")
   expect tab.texts(css(".details .dimensions .letter")) == ["A", "B", "C", "D", "E", "G"]
   expect_gap_at(tab, "Forearm, right face", "Right cheek, boss")
-  expect (tab.value("Smallest gap wanted"), tab.value("Largest gap wanted")) == ("0.10", "1.00")
+  expect range(tab) == "0.10 to 1.00"
   expect headline(tab) == "It can be too loose"
     and extremes(tab) == ["1.43 mm", "1.90 mm", "2.17 mm"]
 

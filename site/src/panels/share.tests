@@ -1,20 +1,20 @@
 import codec
 import test_tabs { css, open_tab }
-import ../steps { copy_address, extremes, gap_label, press, resize, resize_hub }
+import ../steps { copy_address, elbow_label, extremes, gap_label, notes, press, range, resize }
 
 with test_tabs
 
 // The address of an elbow whose hub is 28.00.
 fn shared_address() -> Text {
   sender = open_tab("/", browser: "sender")
-  resize_hub(sender, "28")
+  resize(sender, "B", "28")
   copy_address(sender)
 }
 
 test "a link opens the sender's marks, and doesn't come back at a reload" {
   tab = open_tab(shared_address())
   expect gap_label(tab) == "Gap 0.31 to 1.09"
-  resize_hub(tab, "28.2")
+  resize(tab, "B", "28.2")
   tab.reload()
   expect gap_label(tab) == "Gap 0.11 to 0.89" and tab.count(css("dialog")) == 0
 }
@@ -22,7 +22,7 @@ test "a link opens the sender's marks, and doesn't come back at a reload" {
 test "a link asks before it replaces someone's own marks" {
   address = shared_address()
   tab = open_tab("/")
-  resize_hub(tab, "28.2")
+  resize(tab, "B", "28.2")
   tab.visit(address)
   tab.click("Keep mine")
   expect gap_label(tab) == "Gap 0.11 to 0.89"
@@ -35,7 +35,7 @@ test "a link asks before it replaces someone's own marks" {
 
 test "it asks in a new tab too" {
   address = shared_address()
-  resize_hub(open_tab("/"), "28.2")
+  resize(open_tab("/"), "B", "28.2")
   tab = open_tab(address)
   expect gap_label(tab) == "Gap 0.11 to 0.89"
   tab.click("Replace")
@@ -45,7 +45,7 @@ test "it asks in a new tab too" {
 test "a damaged link says so, and changes nothing" {
   tab = open_tab(shared_address().first_bytes(200))
   expect tab.is_visible("That link is damaged, so its marks weren't opened.")
-  expect gap_label(tab) == "Gap −0.19 to 0.59"
+  expect gap_label(tab) == elbow_label
 }
 
 // Links that have been sent can't be updated, so this one is written out, and not made by the page.
@@ -59,14 +59,14 @@ test "a link in today's format keeps its faces, its limits and its range" {
   expect gap_label(tab) == "Gap 25.795 to 26.10"
   expect tab.texts(css(".details .dimensions .named"))
     == ["C Slot Rail, left of slot to right of slot"]
-  expect (tab.value("Smallest gap wanted"), tab.value("Largest gap wanted")) == ("25.90", "27.00")
-  expect tab.value("Notes for whoever makes the parts") == "PLA"
+  expect range(tab) == "25.90 to 27.00"
+  expect tab.value(notes) == "PLA"
 }
 
 test "Undo brings back marks that a link replaced, after work on another joint in another tab" {
   address = shared_address()
   first = open_tab("/")
-  resize_hub(first, "28.2")
+  resize(first, "B", "28.2")
   second = open_tab(address)
   second.click("Replace")
   first.click("Gripper")
@@ -74,8 +74,6 @@ test "Undo brings back marks that a link replaced, after work on another joint i
   press(second, "Undo")
   expect gap_label(second) == "Gap 0.11 to 0.89"
 }
-
-const notes = "Notes for whoever makes the parts"
 
 // The address of a joint's example, with another size for B.
 fn link_to(joint: Str, size: Str) -> Text {

@@ -2,14 +2,14 @@ import test_tabs { css, open_tab, wait }
 import ../model
 import ../samples/samples { Sample }
 import ../session
-import ../steps { change_part, press }
+import ../steps { change_part, notes, press }
 import ../written { expect_printout }
 
 with test_tabs
 
 test "the printout has the marked drawing, the answer, the limits and the notes" {
   tab = open_tab("/")
-  tab.type("Notes for whoever makes the parts", "Use PETG.")
+  tab.type(notes, "Use PETG.")
   press(tab, "Tightest")
   wait(1s)
   expect not tab.is_visible(css(".paper"))

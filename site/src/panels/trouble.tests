@@ -1,5 +1,5 @@
 import test_tabs { css, open_tab }
-import ../steps { extremes, gap_label, press }
+import ../steps { elbow_label, extremes, gap_label, press }
 
 with test_tabs
 
@@ -21,7 +21,7 @@ test "a missing touch is shown on the drawing, and can be marked from there" {
   expect tab.attribute(css(".board .missing-touch"), "transform") == "translate(675 137)"
   tab.click("Add dimension")
   press(tab, "Mark that Upper arm, right face touches Right cheek, inside")
-  expect gap_label(tab) == "Gap −0.19 to 0.59"
+  expect gap_label(tab) == elbow_label
 }
 
 test "a bare drawing can be marked up by following the suggestions" {
@@ -62,5 +62,5 @@ test "marking the gap itself as touching competes with the chain round it" {
   press(tab, "Right washer, right face touches Right cheek, boss")
   expect gap_label(tab) == "Gap: two chains"
   press(tab, "Remove Right washer, right face touches Right cheek, boss")
-  expect gap_label(tab) == "Gap −0.19 to 0.59"
+  expect gap_label(tab) == elbow_label
 }

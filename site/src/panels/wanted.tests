@@ -1,11 +1,7 @@
 import test_tabs { BrowserTab, css, open_tab }
-import ../steps { range, resize_hub, size_of, want }
+import ../steps { heading, move_to_chromium, notes, range, resize, size_of, want }
 
 with test_tabs
-
-const notes = "Notes for whoever makes the parts"
-
-fn heading(tab: BrowserTab) -> Text { tab.texts(css(".advice h3")).join("") }
 
 test "Ctrl+Z in a field of the range undoes the range, and leaves the notes" {
   set_time_limit(2m)
@@ -25,7 +21,7 @@ test "Ctrl+Z in a field of the range undoes the range, and leaves the notes" {
 test "Ctrl+Z first takes back typing that isn't entered, and then the latest change" {
   tab = open_tab("/")
   tab.type(notes, "PETG")
-  resize_hub(tab, "28.21")
+  resize(tab, "B", "28.21")
   tab.type("Largest gap wanted", "1.2")
   tab.press("ctrl+z")
   expect range(tab) == "0.10 to 1.00" and size_of(tab, "B") == "28.21"
@@ -36,7 +32,7 @@ test "Ctrl+Z first takes back typing that isn't entered, and then the latest cha
 // Chromium sends no `change` for the text that a field had before the typing that was dropped.
 test "a range is entered even if it's what the field had before Redo replaced some typing" {
   tab = open_tab("/")
-  expect tab.bounding_box(css(".answer")).width > 0.0
+  move_to_chromium(tab)
   want(tab, "Smallest", "0.2")
   tab.press("ctrl+z")
   tab.type("Smallest gap wanted", "0.7")
@@ -49,7 +45,9 @@ test "a range is entered even if it's what the field had before Redo replaced so
 
 test "a field that goes while it has the focus gives its range to no other gap" {
   (tab, other) = (open_tab("/"), open_tab("/"))
-  expect tab.bounding_box(css(".answer")).width > 0.0
+
+  // It's the browser that decides what a field hears as it's removed.
+  move_to_chromium(tab)
   tab.type("Smallest gap wanted", each("0.10", "0.2"))
   steps.pick_gap(other, "Left cheek, boss", "Right cheek, boss")
   expect range(tab) == "0.00 to " and range(other) == "0.00 to "
@@ -58,8 +56,10 @@ test "a field that goes while it has the focus gives its range to no other gap" 
 
 test "Ctrl+Z goes on back, even when a step takes away the field that it was pressed in" {
   tab = open_tab("/")
-  expect tab.bounding_box(css(".answer")).width > 0.0
-  resize_hub(tab, "28.21")
+
+  // It's the browser that decides where the keys go once their field has gone.
+  move_to_chromium(tab)
+  resize(tab, "B", "28.21")
   steps.pick_gap(tab, "Left cheek, boss", "Right cheek, boss")
   want(tab, "Smallest", "2")
   tab.type("Largest gap wanted", "50")
