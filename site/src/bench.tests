@@ -98,3 +98,16 @@ test "a run of typing in the notes is kept, and undone as one step" {
   tab.reload()
   expect tab.value(notes) == "PETG, please"
 }
+
+test "a run of typing goes on after another tool is chosen, and ends when another joint is opened" {
+  tab = open_tab("/")
+  tab.type(notes, "PETG")
+  tab.click("Pick the gap")
+  tab.type(notes, "PETG, blue")
+  for joint in ["Gripper", "Elbow"] { tab.click(joint) }
+  tab.type(notes, "PETG, blue, two")
+  press(tab, "Undo")
+  expect tab.value(notes) == "PETG, blue"
+  press(tab, "Undo")
+  expect tab.value(notes) == ""
+}

@@ -1,6 +1,7 @@
 import test_tabs { BrowserTab, css, open_tab }
 import ../steps {
-  extremes, fill_limits, offers, pick_gap, press, range, resize, sentences, size_of, want,
+  extremes, fill_limits, heading, headline, offers, pick_gap, press, range, resize, sentences,
+  size_of, want,
 }
 import ../written {
   about_binding, about_new_offers, about_distance, about_shape, no_offers, some_offers,
@@ -215,4 +216,65 @@ test "an offer is taken at one press after a refused range has been typed back a
   tab.type("Smallest gap wanted", "0.10")
   press_hub_offer(tab, by_touch)
   expect size_of(tab, "B") == "28.21" and tab.count(css(".answer [role=alert]")) == 0
+}
+
+test "the notice of new offers outlasts a choice of layers, and never comes back after Undo" {
+  tab = open_tab("/")
+  tab.type("Smallest gap wanted", "0.2")
+  press_hub_offer(tab, false)
+  expect tab.is_visible(about_new_offers)
+  tab.type("Layer height", "0.10 mm")
+  expect tab.is_visible(about_new_offers) and offers(tab) == ["A 40.40", "B 28.10", "C 3.60"]
+  press(tab, "Undo")
+  expect range(tab) == "0.10 to 1.00" and not tab.is_visible(about_new_offers)
+  press(tab, "Redo")
+  expect range(tab) == "0.20 to 1.00" and not tab.is_visible(about_new_offers)
+}
+
+test "that notice outlasts Escape and another tool, and goes with any change or another joint" {
+  tab = open_tab("/")
+  tab.type("Smallest gap wanted", "0.2")
+  press_hub_offer(tab, false)
+  tab.press("escape")
+  for label in ["Pick the gap", "Elbow"] { tab.click(label) }
+  expect tab.is_visible(about_new_offers)
+  match each(0..3) {
+    0 => tab.type(steps.notes, "PETG")
+    1 => open_tab("/").type(steps.notes, "PETG")
+    else => for joint in ["Gripper", "Elbow"] { tab.click(joint) }
+  }
+
+  expect not tab.is_visible(about_new_offers)
+}
+
+test "a refused range is dropped when another joint is opened, and stops no offer after that" {
+  alerts = css(".answer [role=alert]")
+  tab = open_tab("/")
+  tab.click("Gripper")
+  press(tab, "Remove E")
+  tab.click("Elbow")
+  want(tab, "Smallest", "2")
+  expect tab.texts(alerts)
+    == ["The smaller gap has to come first. The answer still uses 0.10 to 1.00 mm."]
+  press_hub_offer(tab, false)
+  expect size_of(tab, "B") == "28.50"
+
+  tab.click("Gripper")
+  expect range(tab) == "0.10 to 0.90" and tab.count(alerts) == 0
+  expect extremes(tab) == ["0.14 mm", "0.50 mm", "0.76 mm"]
+  tab.click("Elbow")
+  expect range(tab) == "0.10 to 1.00" and tab.count(alerts) == 0
+  press_hub_offer(tab, false)
+  expect size_of(tab, "B") == "28.21" and extremes(tab) == ["0.10 mm", "0.59 mm", "0.88 mm"]
+}
+
+test "faces that can swap sides get offers, with the reminder to check the fit" {
+  tab = open_tab("/")
+  resize(tab, "B", "31")
+  pick_gap(tab, "Forearm, right face", "Right cheek, boss")
+  expect headline(tab) == "The faces can swap sides"
+  expect extremes(tab) == ["−1.07 mm", "−0.60 mm", "−0.33 mm"]
+  expect heading(tab) == "Open the gap by 1.07 mm"
+  expect offers(tab) == ["A 41.07", "B 29.93", "C 2.93"]
+  expect sentences(tab) == [some_offers, about_distance]
 }

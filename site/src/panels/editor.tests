@@ -1,5 +1,7 @@
 import test_tabs { BrowserTab, css, open_tab, role }
-import ../steps { elbow_label, extremes, fill_limits, gap_label, press, resize, want }
+import ../steps {
+  elbow_label, extremes, fill_limits, gap_label, heading, offers, press, resize, want,
+}
 
 with test_tabs
 
@@ -110,4 +112,17 @@ test "a comma with a fourth digit is read, and another mistake keeps its message
   resize(tab, "B", "28,12x")
   expect tab.texts(css("dialog [role=alert]"))
     == ["Give millimetres from 0 to 10000, such as 0.25, with up to three decimals."]
+}
+
+test "a name that's emptied stays as it was, and a rough guess replaces both errors" {
+  tab = open_tab("/")
+  press(tab, "Change B, Forearm hub")
+  tab.type("Name", "")
+  tab.click("Bought part ±0.05")
+  tab.click("Save")
+  expect tab.is_visible(role(:button, "Change B, Forearm hub"))
+  expect tab.has_text(css(".board .label", showing: "28.50"), "28.50 ±0.05")
+  expect extremes(tab) == ["−0.09 mm", "0.30 mm", "0.59 mm"]
+  expect heading(tab) == "Open the gap by 0.19 mm"
+  expect offers(tab) == ["A 40.19", "B 28.31", "C 3.81"]
 }

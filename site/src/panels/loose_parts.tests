@@ -2,6 +2,7 @@ import test_tabs { BrowserTab, css, open_tab, role, wait }
 import ../steps {
   add_part, add_shim, change_part, copy_address, elbow_figures, extremes, fill_limits, gap_label,
   headline, offers, pick_gap, press, range, remove_dimension, remove_part, row_names, row_news,
+  size_of,
 }
 
 with test_tabs
@@ -55,6 +56,16 @@ test "a part can't be moved through a wall, and trying isn't a step" {
   tab = open_tab("/")
   press(tab, each("Move Left washer left", "Move Right washer right"))
   expect row_news(tab) == ["That part is already next to the wall."] and tab.is_disabled("Undo")
+}
+
+test "a refusal outlasts taking an offer, and Escape puts it away" {
+  tab = open_tab("/")
+  press(tab, "Move Left washer left")
+  press(tab, "Make B 28.21 mm")
+  expect size_of(tab, "B") == "28.21"
+  expect row_news(tab) == ["That part is already next to the wall."]
+  tab.press("escape")
+  expect row_news(tab) == [] and size_of(tab, "B") == "28.21"
 }
 
 test "one key moves a part along the row, and the focus stays in the row as parts go" {
