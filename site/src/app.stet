@@ -1,10 +1,10 @@
 import site
-import widgets/shortcuts { Command }
 import widgets/tabs
 import widgets/toasts
 import widgets/tooltips
 import ./bench
 import ./drawing/parts { Hatches }
+import ./keys
 import ./panels/answer { Answer }
 import ./panels/board { Board }
 import ./panels/details { Details }
@@ -18,26 +18,8 @@ import ./tools
 // The built page works from any folder.
 const config = site.Config { base: "./" }
 
-type Shortcut = undo | redo | let_go
-
-const commands = [
-  Command { id: Shortcut.undo, label: "Undo", keys: "mod+z" },
-  Command { id: Shortcut.redo, label: "Redo", keys: "mod+shift+z" },
-  Command { id: Shortcut.let_go, label: "Let go of the face", keys: "escape" },
-]
-
-fn run(shortcut: Shortcut) {
-  match shortcut {
-    :undo => bench.undo()
-    :redo => bench.redo()
-    :let_go => tools.let_go()
-  }
-}
-
 view Page() {
-  var listener = shortcuts.Listener()
-
-  <div class="app" on.keydown={if @listener.press(event, commands) is some(id) { run(id) }}>
+  <div class="app" on.keydown={keys.press_on_page(event)}>
     <Masthead/>
     <main>
       <tabs.Panel id="joints" class="workspace">

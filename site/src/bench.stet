@@ -25,8 +25,10 @@ live last_opened = storage.slot("last-opened", Sample.elbow)
 pub var sample = @last_opened.value
 var histories = Map<Sample, History<Study>>()
 
-// Whether the latest step in the history was typing in the notes.
-pub var is_typing = false
+// If the latest step was typing in the notes, this is what they said before it. More typing joins
+// that step, until the joint has another change or a joint is opened.
+pub var notes_before_latest_step: Text? = none
+pub live is_latest_step_in_notes = @notes_before_latest_step is not none
 
 pub live joint = samples.joint(@sample)
 pub live study = study_of(@sample)
@@ -68,7 +70,7 @@ fn catch_up() {
   @known = @store.value
   @histories.retain((joint, _) => not changed.has(joint))
   if changed.has(@sample) {
-    @is_typing = false
+    @notes_before_latest_step = none
     tools.let_go()
   }
 }
@@ -77,7 +79,7 @@ pub fn study_of(joint: Sample) -> Study { @store.value.study_of(joint) }
 
 pub fn open(chosen: Sample) {
   tools.let_go()
-  @is_typing = false
+  @notes_before_latest_step = none
   @sample = chosen
   @last_opened.set(chosen)
 }
@@ -96,8 +98,15 @@ pub fn change(make_change: fn(edit Study)) {
 // A run of typing is saved at each key, and undone as one step.
 pub fn write_notes(notes: Str) {
   if notes == @study.notes { return }
-  if @is_typing { save(Study { ..@study, notes }) } else { change(study => study.notes = notes) }
-  @is_typing = true
+
+  before = @notes_before_latest_step else @study.notes
+  if @is_latest_step_in_notes {
+    save(Study { ..@study, notes })
+  } else {
+    change(study => study.notes = notes)
+  }
+
+  @notes_before_latest_step = before
 }
 
 pub fn replace_study(with_study: Study) {
@@ -117,7 +126,7 @@ fn travel(take_step: fn(edit History<Study>, edit Study) -> Bool) {
 }
 
 fn save(changed: Study) {
-  @is_typing = false
+  @notes_before_latest_step = none
   opened = @sample
   @store.change(saved => saved.studies[opened] = copy changed)
   @known.studies[opened] = changed

@@ -30,7 +30,7 @@ fn first_few(offers: [Offer]) -> List<Offer> { offers[..min(offers.size, most_of
 
 // `shown` was worked out for the range in use, and another may have been typed since.
 fn take_offer(offer: Offer, shown: [Offer]) {
-  if wanted.has_typing and not wanted.finish_typing() { return }
+  if wanted.is_unentered_or_refused and not wanted.finish_typing() { return }
 
   if first_few(reprints.find(bench.study, bench.section, @layer_height.value).offers) == shown {
     bench.change(study => study.change_dimension(offer.resized))
@@ -111,7 +111,7 @@ view OfferButton(offer: Offer, height: LayerHeight, on.press) {
   <button
     class="offer"
     aria-label={if in_layers is some(count) { "{label}, {count}" } else { label }}
-    on.mousedown={if wanted.has_typing { event.prevent_default() }}
+    on.mousedown={if wanted.is_unentered_or_refused { event.prevent_default() }}
     on.click={on.press()}
   >
     <Letter dimension={offer.resized} role={role_in_chain(offer.step)}/>

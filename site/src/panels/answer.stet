@@ -26,7 +26,7 @@ pub view Answer() {
 view Solved(stack: Stack, gap: Gap) {
   <Headline stack={stack} gap={gap} section={bench.section}/>
   <Figures stack={stack}/>
-  <WantedFields wanted={gap.wanted} key={(bench.sample, gap.span)}/>
+  <WantedFields key={(bench.sample, gap.span)}/>
   if stack.spread() > 0 {
     <section>
       <h3>"How the errors add up"</h3>

@@ -1,6 +1,5 @@
 .details { grid-column: 1 / -1; display: grid; grid-template-columns: subgrid; row-gap: 1.5rem; margin-top: 0.5rem; }
 section { min-width: 0; }
-.notes { margin-top: 1.25rem; }
 
 /* A phone has room for the limits, and the letter's color gives the effect. */
 @media (width < 36rem) {

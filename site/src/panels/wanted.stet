@@ -1,11 +1,10 @@
 // The fields for the gap that someone wants.
 import browser { HTMLElement, document }
-import widgets/shortcuts
 import ../bench
+import ../keys
 import ../rules/entry
 import ../rules/fit { Wanted }
 import ../rules/length
-import ./browser_undo
 
 data Typed { least: Text = "", most: Text = "" }
 
@@ -17,13 +16,14 @@ fn Typed.of(wanted: Wanted) -> Typed {
 var typed = Typed {}
 var problem: Text? = none
 
-live in_use = Typed.of(bench.study.gap?.wanted else Wanted {})
+// The range that the answer uses.
+live in_use = bench.study.gap?.wanted else Wanted {}
 
-// Typing that mends a refused range is still to be entered, even if it's the range in use again.
-pub live has_typing = @typed != @in_use or @problem is not none
+// A refused range stays so until it's entered again, even if it has been typed back as it was.
+pub live is_unentered_or_refused = @typed != Typed.of(@in_use) or @problem is not none
 
-fn drop_typing() {
-  @typed = @in_use
+pub fn drop_typing() {
+  @typed = Typed.of(@in_use)
   @problem = none
 }
 
@@ -50,21 +50,9 @@ pub fn finish_typing() -> Bool {
   true
 }
 
-// The page's shortcuts leave these keys to a text field.
-fn undo_or_redo(key: KeyEvent) {
-  match shortcuts.keys_of(key) else return {
-    "mod+z" => if not @has_typing { bench.undo() }
-    "mod+shift+z" | "mod+y" => bench.redo()
-    else => return
-  }
-
-  key.prevent_default()
-  drop_typing()
-}
-
-pub view WantedFields(wanted: Wanted) {
+pub view WantedFields() {
   task follow_the_study {
-    restart on wanted
+    restart on @in_use
 
     drop_typing()
   }
@@ -72,13 +60,9 @@ pub view WantedFields(wanted: Wanted) {
   // Once typing has been dropped, the browser can miss a change, so Enter and leaving count too.
   <div
     class="wanted"
-    on.keydown={if event.key == "Enter" { enter() } else { undo_or_redo(event) }}
+    on.keydown={if event.key == "Enter" { enter() } else { keys.press_in_range(event) }}
     on.change={enter()}
-    on.beforeinput={
-      if browser_undo.step_in(event.handle) is not none and not @has_typing {
-        event.prevent_default()
-      }
-    }
+    on.beforeinput={if keys.is_refused_in_range(event.handle) { event.prevent_default() }}
   >
     <span>"Wanted: from"</span>
     <input
@@ -98,7 +82,7 @@ pub view WantedFields(wanted: Wanted) {
     <span>"mm"</span>
     if @problem is some(problem) {
       <p id="wanted-problem" class="danger" role="alert">
-        "{problem} The answer still uses {wanted.text()}."
+        "{problem} The answer still uses {@in_use.text()}."
       </p>
     }
   </div>

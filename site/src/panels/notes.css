@@ -1,0 +1,1 @@
+.notes { margin-top: 1.25rem; }
