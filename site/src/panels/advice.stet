@@ -8,7 +8,7 @@ import ../rules/reprints { Offer, Reprints }
 import ../rules/roles { role_in_chain }
 import ../rules/shares
 import ../rules/stack { Stack }
-import ../rules/study { Gap, Study }
+import ../rules/study { Gap }
 import ./letter { Letter }
 import ./wanted
 
@@ -17,26 +17,31 @@ const most_offers = 3
 // This belongs to the printer, so it's kept apart from the marks, their history and their links.
 live layer_height = storage.slot("layer-height", LayerHeight.any_size)
 
-// The marks as they were left by a press that changed the offers, until they next change.
-var left_by_press: Study? = none
+// The reprints for the range in use, with just the offers that show.
+live shown = with_first_offers(reprints.find(bench.study, bench.section, @layer_height.value))
 
-task forget_the_press {
-  restart on bench.study
-
-  if @left_by_press != bench.study { @left_by_press = none }
+fn with_first_offers(take found: Reprints) -> Reprints {
+  found.offers.truncate(most_offers)
+  found
 }
 
-fn first_few(offers: [Offer]) -> List<Offer> { offers[..min(offers.size, most_offers)] }
-
-// `shown` was worked out for the range in use, and another may have been typed since.
-fn take_offer(offer: Offer, shown: [Offer]) {
+// `seen` is what showed at the press. Entering a range that was typed since can change the offers.
+fn take_offer(offer: Offer, seen: [Offer]) {
   if wanted.is_unentered_or_refused and not wanted.finish_typing() { return }
 
-  if first_few(reprints.find(bench.study, bench.section, @layer_height.value).offers) == shown {
+  if @shown.offers == seen {
     bench.change(study => study.change_dimension(offer.resized))
   } else {
-    @left_by_press = bench.study
+    tell_of_new_offers()
   }
+}
+
+// The notice shows while this runs. Once the marks change it's over, even if Redo brings them back.
+action tell_of_new_offers() {
+  restart if running
+
+  at_the_press = bench.study
+  await until bench.study != at_the_press
 }
 
 pub view Advice(stack: Stack, gap: Gap) {
@@ -45,7 +50,7 @@ pub view Advice(stack: Stack, gap: Gap) {
     :move_gap(by) => <Resizing gap={gap} by={by}/>
     :cut_errors(by) => <Tightening stack={stack} by={by}/>
   }
-  if @left_by_press == bench.study {
+  if tell_of_new_offers.running {
     <p class="news" role="alert" tabindex="-1" autofocus>
       "The offers have changed for the range that you typed, so no size was changed."
     </p>
@@ -54,9 +59,7 @@ pub view Advice(stack: Stack, gap: Gap) {
 
 view Resizing(gap: Gap, by: Int) {
   height = @layer_height.value
-  Reprints { offers, others_miss_in_layers, others_could_bind, others_could_spoil } =
-    reprints.find(bench.study, bench.section, height)
-  shown = first_few(offers)
+  Reprints { offers, others_miss_in_layers, others_could_bind, others_could_spoil } = @shown
 
   <section class="advice">
     <h3>
@@ -72,8 +75,8 @@ view Resizing(gap: Gap, by: Int) {
       <p>"No one printed part in the chain can take all of that, so look at the others."</p>
     }
     // A new size gets a new button, so that the rest of a double click can't take it unseen.
-    for offer in shown key (offer.step.at, offer.resized.limits.size) {
-      <OfferButton offer={offer} height={height} on.press={take_offer(offer, shown)}/>
+    for offer in offers key (offer.step.at, offer.resized.limits.size) {
+      <OfferButton offer={offer} height={height} on.press={take_offer(offer, offers)}/>
     }
     if others_miss_in_layers {
       <p>"Reprints that can't do it in whole layers of {height.label()} are left out."</p>
