@@ -10,6 +10,7 @@ import ../rules/shares
 import ../rules/stack { Stack }
 import ../rules/study { Gap }
 import ./letter { Letter }
+import ./one_press { OnePress }
 import ./wanted
 
 const most_offers = 3
@@ -74,9 +75,10 @@ view Resizing(gap: Gap, by: Int) {
     } else if not others_miss_in_layers and not others_could_bind and not others_could_spoil {
       <p>"No one printed part in the chain can take all of that, so look at the others."</p>
     }
-    // A new size gets a new button, so that the rest of a double click can't take it unseen.
-    for offer in offers key (offer.step.at, offer.resized.limits.size) {
-      <OfferButton offer={offer} height={height} on.press={take_offer(offer, offers)}/>
+    for offer in offers key offer.step.at {
+      <OnePress job={offer.resized.limits.size}>
+        <OfferButton offer={offer} height={height} on.press={take_offer(offer, offers)}/>
+      </OnePress>
     }
     if others_miss_in_layers {
       <p>"Reprints that can't do it in whole layers of {height.label()} are left out."</p>

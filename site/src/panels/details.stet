@@ -18,7 +18,7 @@ pub view Details() {
         section={bench.section}
         last_title="Change"
       >
-        view last_cell(link) { <ChangeButton link={link}/> }
+        view last_cell(link) { <ChangeDimensionButton link={link}/> }
       </DimensionTable>
       <Notes key={bench.sample}/>
     </section>
@@ -32,7 +32,7 @@ pub view Details() {
   </div>
 }
 
-view ChangeButton(link: Link) {
+view ChangeDimensionButton(link: Link) {
   dimension = link.dimension() else return
 
   <button

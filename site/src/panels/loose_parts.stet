@@ -6,6 +6,7 @@ import ../rules/rearranging { Losses }
 import ../rules/row { LoosePart }
 import ../rules/section { Facing }
 import ../tools
+import ./one_press { OnePress }
 
 // No button is disabled, so that pressing one that won't do says why.
 pub view LooseParts() {
@@ -59,9 +60,9 @@ view PartCard(at: Size, part: LoosePart) {
       <IconButton label="Rename or switch {part.name}" on.click={tools.edit_part(at)}>
         <Icon name={icons.pencil}/>
       </IconButton>
-      <ChangeButton label="Remove {part.name} from the row" on.press={tools.remove_part(at)}>
+      <RearrangeButton label="Remove {part.name} from the row" on.press={tools.remove_part(at)}>
         <Icon name={icons.trash_2}/>
-      </ChangeButton>
+      </RearrangeButton>
     </span>
   </div>
 }
@@ -70,34 +71,35 @@ view PartCard(at: Size, part: LoosePart) {
 view MoveButton(at: Size, name: Str, toward: Facing) {
   to = if toward == :left { at - 1 } else { at + 1 }
 
-  <ChangeButton
+  <RearrangeButton
     id="move-{at}-{toward.name}"
     label="Move {name} {toward.name}"
     on.press={if tools.move_part(at, toward) { Window.focus("move-{to}-{toward.name}") }}
   >
     <Icon name={if toward == :left { icons.arrow_left } else { icons.arrow_right }}/>
-  </ChangeButton>
+  </RearrangeButton>
 }
 
-// Stet drops the rest of a double click or tap if its first half puts another control in its place.
-// So a press by mouse or finger makes this a new button. A key's click has a count of 0.
-view ChangeButton(label: Str, children: view(), on.press, id: HtmlName? = none) {
+// This stays at its position while parts come and go, so that a key can press it again and again.
+// Only a press by mouse or finger counts as giving it a new job. A key's click has a count of 0.
+view RearrangeButton(label: Str, children: view(), on.press, id: HtmlName? = none) {
   var pointer_presses = 0
 
-  // The new button gets the focus that the old one had, and a dropped click doesn't move it.
-  <IconButton
-    key={@pointer_presses}
-    id={id}
-    label={label}
-    on.mount={if @pointer_presses > 0 { element.focus(prevent_scroll: true) }}
-    on.mousedown={if event.click_count > 1 { event.prevent_default() }}
-    on.click={
-      if event.click_count > 0 { @pointer_presses += 1 }
-      on.press()
-    }
-  >
-    children()
-  </IconButton>
+  <OnePress job={@pointer_presses}>
+    // The new button gets the focus that the old one had, and a dropped click doesn't move it.
+    <IconButton
+      id={id}
+      label={label}
+      on.mount={if @pointer_presses > 0 { element.focus(prevent_scroll: true) }}
+      on.mousedown={if event.click_count > 1 { event.prevent_default() }}
+      on.click={
+        if event.click_count > 0 { @pointer_presses += 1 }
+        on.press()
+      }
+    >
+      children()
+    </IconButton>
+  </OnePress>
 }
 
 view IconButton(label: Str, children: view(), ...button) {

@@ -6,6 +6,7 @@ import ../rules/mending { Missing }
 import ../rules/roles { Role }
 import ../tools
 import ./letter { Letter }
+import ./one_press { OnePress }
 
 pub view NoGap() {
   <div class="verdict">
@@ -95,12 +96,14 @@ view Removable(link: Link, role: Role) {
     } else {
       <span class="what">{bench.section.describe_touch(link.span)}</span>
     }
-    <button
-      class="small"
-      aria-label="Remove {link.dimension()?.letter() else bench.section.describe_touch(link.span)}"
-      on.click={bench.change(study => study.remove(link))}
-    >
-      "Remove"
-    </button>
+    <OnePress job={link}>
+      <button
+        class="small"
+        aria-label="Remove {link.dimension()?.letter() else bench.section.describe_touch(link.span)}"
+        on.click={bench.change(study => study.remove(link))}
+      >
+        "Remove"
+      </button>
+    </OnePress>
   </li>
 }
