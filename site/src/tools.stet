@@ -1,6 +1,7 @@
-// The tool that's in hand, and how far someone has got with it.
+// What someone is in the middle of: the tool that's in hand, a face that's held or a form that's
+// open. It also makes the changes to the row, and keeps what the page has to say about the last.
 import ./bench
-import ./rules/entry { Entry }
+import ./rules/entry { Entry, Process }
 import ./rules/length { Length }
 import ./rules/links { Dimension, FaceId, Limits, Link, Span }
 import ./rules/mending { Missing }
@@ -9,7 +10,7 @@ import ./rules/row { Refusal, most_parts }
 import ./rules/section { Facing }
 import ./rules/study { Study }
 
-pub table Tool | label: Str       | first_hint: Str {
+pub table Tool | label: Str       | hint: Str {
   touch        | "Touching faces" | "Press a ring where two faces touch. Press it again if they don't."
   dimension    | "Add dimension"  | "Pick two faces by their half-round tabs, or press a label to change it."
   gap          | "Pick the gap"   | "Pick the face on each side of the gap that you care about."
@@ -83,7 +84,8 @@ fn is_usable(span: Span) -> Bool {
 pub fn start_dimension(span: Span) {
   left = bench.section.part_of(span.left)
   right = bench.section.part_of(span.right)
-  error: Length = if left.material == :printed or right.material == :printed { 200 } else { 50 }
+  is_printed = left.material == :printed or right.material == :printed
+  error = if is_printed { Process.printed.error } else { Process.bought.error }
   name = if left == right { left.name } else { "{left.name} to {right.name.lower_ascii()}" }
 
   // In an overfull row, the model can have these faces level, crossed or over 10 m apart.

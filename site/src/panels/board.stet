@@ -112,7 +112,7 @@ view Hint(case: Case) {
     } else if case != :as_designed {
       "Each dimension in the chain is at the limit that makes the gap {case.label.lower_ascii()}. The errors are magnified."
     } else {
-      {tools.tool.first_hint}
+      {tools.tool.hint}
     }
   </p>
 }

@@ -1,16 +1,9 @@
 // The form for a new dimension, or for one that's being changed.
 import widgets/dialog
 import ../bench
-import ../rules/entry { Entry, Field, Mistake }
-import ../rules/length
+import ../rules/entry { Mistake }
 import ../tools { Draft }
-
-// These are only starting points. The best figures come from measuring one's own parts.
-table Process | label: Str    | error: Int {
-  printed     | "3D print"    | 200
-  tuned       | "Tuned print" | 100
-  bought      | "Bought part" | 50
-}
+import ./limit_fields { LimitFields }
 
 pub view Editor(draft: Draft) {
   var name = draft.name
@@ -19,7 +12,7 @@ pub view Editor(draft: Draft) {
 
   fn save() {
     limits = @typed.read() catch found {
-      Window.focus("dimension-{found.field.name}")
+      limit_fields.focus(found.field)
       @mistake = found
       return
     }
@@ -60,51 +53,4 @@ view Heading(draft: Draft) {
     </h2>
     <p>"From " <b>{faces[draft.span.left].name}</b> " to " <b>{faces[draft.span.right].name}</b></p>
   </hgroup>
-}
-
-pub view LimitFields(edit typed: Entry, edit mistake: Mistake?, takes_focus: Bool = false) {
-  fn use_error(error: Int) {
-    @typed = Entry { size: @typed.size, over: length.show(error), under: length.show(error) }
-    @mistake = none
-  }
-
-  <div class="fields">
-    <LengthField
-      field={:size}
-      text={edit @typed.size}
-      mistake={@mistake}
-      takes_focus={takes_focus}
-    />
-    <div class="errors">
-      <LengthField field={:over} text={edit @typed.over} mistake={@mistake}/>
-      <LengthField field={:under} text={edit @typed.under} mistake={@mistake}/>
-    </div>
-  </div>
-  if @mistake is some(mistake) { <p class="danger" role="alert">{mistake.message}</p> }
-  <div class="row presets">
-    <span class="muted">"Not measured yet? Start from a rough guess."</span>
-    for process in Process.all {
-      <button type="button" class="small" on.click={use_error(process.error)}>
-        "{process.label} ±{length.show(process.error)}"
-      </button>
-    }
-  </div>
-}
-
-view LengthField(field: Field, edit text: Text, mistake: Mistake?, takes_focus: Bool = false) {
-  <label>
-    {field.label}
-    <span class="input">
-      <input
-        id="dimension-{field.name}"
-        aria-label={field.label}
-        aria-invalid={mistake?.field == field}
-        inputmode="decimal"
-        autocomplete="off"
-        autofocus={takes_focus}
-        value={edit @text}
-      />
-      <span class="muted">"mm"</span>
-    </span>
-  </label>
 }

@@ -5,7 +5,7 @@ import ../rules/entry { Entry, Mistake }
 import ../rules/rearranging
 import ../rules/row { LoosePart, Refusal }
 import ../tools { PartDraft }
-import ./editor { LimitFields }
+import ./limit_fields { LimitFields }
 
 fn part_in(draft: PartDraft) -> LoosePart? {
   match draft {
@@ -40,7 +40,7 @@ pub view PartForm(draft: PartDraft) {
           @refusal = found
         }
         Mistake(found) => {
-          Window.focus("dimension-{found.field.name}")
+          limit_fields.focus(found.field)
           @mistake = found
         }
       }

@@ -9,6 +9,14 @@ pub table Field | label: Str {
   under         | "May be under by"
 }
 
+// The usual error, either way, of each way to make a part. These are only starting points, and the
+// best figures come from measuring one's own parts.
+pub table Process | label: Str    | error: Length {
+  printed         | "3D print"    | 200
+  tuned           | "Tuned print" | 100
+  bought          | "Bought part" | 50
+}
+
 pub data Entry { size: Text, over: Text, under: Text }
 pub data Mistake { field: Field, message: Text }
 
@@ -17,14 +25,6 @@ pub fn Entry.of(limits: Limits) -> Entry {
     size: length.show(limits.size),
     over: length.show(limits.over),
     under: length.show(limits.under),
-  }
-}
-
-pub fn Entry.text(self, field: Field) -> edit Text {
-  match field {
-    :size => @size
-    :over => @over
-    :under => @under
   }
 }
 
