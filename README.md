@@ -272,7 +272,7 @@ unreadable marks, clearing the marks, undo and links.
 In site/src, rules/ has the types and the sums, samples/ the three joints, drawing/ the SVG and
 panels/ the rest of the page. bench.stet and tools.stet hold the state. Saved marks and links name
 faces by their order, so a sample's faces mustn't be reordered. A change to the row renumbers them, in
-rules/shifts.stet.
+rules/row_faces.stet.
 
 It uses Stet's look, data_table, zoomable, undo, icons, dialog, menus, shortcuts, tabs, toasts and
 tooltips. It leaves out panes, since the drawing and the answer stack on a narrow screen and there's

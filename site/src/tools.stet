@@ -152,9 +152,10 @@ pub fn add_part(place: Size, name: Str, is_printed: Bool, limits: Limits) {
 }
 
 pub fn change_part(at: Size, name: Str, is_printed: Bool) {
-  var changed = copy bench.study
-  rearranging.change_part(edit changed, bench.joint, at, name, is_printed)
-  bench.replace_study(changed)
+  change_row(study => {
+    rearranging.change_part(edit study, bench.joint, at, name, is_printed)
+    Losses { dimensions: [], has_lost_gap: false }
+  })
 }
 
 pub fn remove_part(at: Size) {

@@ -10,8 +10,7 @@ import ./one_press { OnePress }
 
 // No button is disabled, so that pressing one that won't do says why.
 pub view LooseParts() {
-  faces = bench.section.faces
-  (left, right) = (faces[bench.joint.wall], faces[bench.joint.far_wall(bench.row)])
+  (left, right) = bench.joint.walls()
 
   <section class="loose-parts" aria-labelledby="loose-parts-title" tabindex="-1">
     <hgroup>

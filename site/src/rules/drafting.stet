@@ -18,7 +18,7 @@ data Piece { look: Part, width: Int, narrowest: Int, modeled_width: Int }
 // With no row of one's own, it's the sample as it comes.
 pub fn draw(joint: Joint, own_row: Row?) -> Section {
   row = own_row else return joint.drawing
-  (left, right) = (joint.drawing.faces[joint.wall], joint.drawing.faces[joint.far_wall(joint.row)])
+  (left, right) = joint.walls()
   room = joint.looks.sum(drawn_width)
   pieces = row.parts.map(part => piece_for(part, joint))
 

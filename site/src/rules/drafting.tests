@@ -36,12 +36,12 @@ fn row_of(joint: Joint, widths: [Width], spots: [u8?; 3], clearance: u8) -> Row 
 
 fn expect_laid_out(joint: Joint, row: Row) {
   section = draw(joint, row)
-  (wall, far_wall) = (joint.wall, joint.far_wall(row))
+  (wall, far_wall) = (joint.wall, joint.faces_of(row).far_wall())
 
   // The parts are in order between the walls, and the fixed faces are as they were.
   expect section.faces[wall + 1..far_wall].map(it => it.name)
     == row.parts.flat_map(part => ["{part.name}, left face", "{part.name}, right face"])
-  was = joint.drawing.faces[..=wall] + joint.drawing.faces[joint.far_wall(joint.row)..]
+  was = joint.drawing.faces[..=wall] + joint.drawing.faces[joint.faces_of(joint.row).far_wall()..]
   expect (section.faces[..=wall] + section.faces[far_wall..]).map(it => (it.name[..], it.x))
     == was.map(it => (it.name[..], it.x))
 

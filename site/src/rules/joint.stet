@@ -3,12 +3,12 @@ import unicode
 import ./drafting
 import ./links { FaceId }
 import ./row { LoosePart, Row, fault_in }
-import ./section { Part, Section }
+import ./row_faces { RowFaces }
+import ./section { Face, Part, Section }
 import ./study { Study }
 
-// `wall` is the face on the left of the row. It has the same id whatever the row is, and is
-// followed by two faces for each loose part and then by the right wall. `looks` has the sample's
-// own loose parts as it draws them, from left to right.
+// `wall` is the face on the left of the row, and has the same id whatever the row is. `looks` has
+// the sample's own loose parts as it draws them, from left to right.
 pub data Joint { drawing: Section, wall: FaceId, row: Row, looks: List<Part>, fixed: List<Part> }
 
 pub fn Joint.new(take drawing: Section, left_wall: Str, right_wall: Str) -> Joint {
@@ -33,12 +33,18 @@ pub fn Joint.unless_sample(self, take row: Row) -> Row? {
   if row == @row { none } else { row }
 }
 
-// The face on the right of a row.
-pub fn Joint.far_wall(self, row: Row) -> FaceId { @wall + 2 * row.parts.size + 1 }
+pub fn Joint.faces_of(self, row: Row) -> RowFaces {
+  RowFaces { wall: @wall, part_count: row.parts.size }
+}
+
+// The faces on the left and the right of the row, which are drawn the same whatever is in it.
+pub fn Joint.walls(self) -> (read Face, read Face) {
+  (@drawing.faces[@wall], @drawing.faces[@faces_of(@row).far_wall()])
+}
 
 // A wall is called by its face, since the gripper's two are on one part.
 pub fn Joint.describe_place(self, row: Row, place: Size) -> Text {
-  (left, right) = (@drawing.faces[@wall], @drawing.faces[@far_wall(@row)])
+  (left, right) = @walls()
   neighbours = [left.name] + row.parts.map(part => part.name) + [right.name]
   "between {neighbours[place]} and {neighbours[place + 1]}"
 }

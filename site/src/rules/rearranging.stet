@@ -8,7 +8,7 @@ import ./row_terms {
   parts_in, touches_at, touches_only_at_places,
 }
 import ./section { Facing }
-import ./shifts { RowFaces, Shift }
+import ./row_faces { Shift }
 import ./study { Gap, Study }
 
 // What a change took away that its maker didn't ask for, and has to be told of.
@@ -71,7 +71,7 @@ pub fn add_part(
   // This is chosen first, so that the part never gets a letter that's reported as removed.
   number = study.first_free_number()
   losses = rearrange(edit study, joint, :add(place), parts)
-  faces = faces_of(study, joint)
+  faces = joint.faces_of(joint.row_in(study))
   study.links.push(Link { span: faces.at_place(place), tie: :touch })
   study.links.push(Link {
     span: faces.across_part(place),
@@ -176,15 +176,11 @@ pub fn read_name(typed: Str, others: [Text]) -> Text {
   name
 }
 
-pub fn faces_of(study: Study, joint: Joint) -> RowFaces {
-  RowFaces { wall: joint.wall, parts: joint.row_in(study).parts.size }
-}
-
 fn rearrange(edit study: Study, joint: Joint, shift: Shift, take parts: List<LoosePart>) -> Losses {
-  faces = faces_of(study, joint)
+  faces = joint.faces_of(joint.row_in(study))
   clearance = shift.place_after(joint.row_in(study).clearance)
   gap = match study.gap {
-    some(was) => faces.gap_after(shift, was.span).map(span => Gap { ..was, span })
+    some(was) => faces.gap_or_touch_after(shift, was.span).map(span => Gap { ..was, span })
     none => none
   }
 

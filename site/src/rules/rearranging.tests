@@ -99,7 +99,10 @@ test "moving a part leaves the figures for a gap at a place, unless a dimension 
   joint = samples.joint(sample)
   var costs = List<Told>(), answered = 0
   for study in wander(sample, 200, 0.15, edit costs) {
-    if faces_of(study, joint).place_of(study.gap?.span else continue) is none { continue }
+    if joint.faces_of(joint.row_in(study)).place_of(study.gap?.span else continue) is none {
+      continue
+    }
+
     for at in 1..joint.row_in(study).parts.size {
       var moved = copy study
       if not move_part(edit moved, joint, at, :left).dimensions.is_empty() { continue }
@@ -114,7 +117,7 @@ test "moving a part leaves the figures for a gap at a place, unless a dimension 
 // Each part has no dimension, one or two, and each place is touching or not.
 test "that's so however a row of three is marked, and whichever place is the gap" {
   joint = samples.joint(:gripper)
-  faces = RowFaces { wall: joint.wall, parts: 3 }
+  faces = joint.faces_of(joint.row)
   var answered = 0
   for code in 0..16 * 27 * 3 * 4 {
     var study = Study {}
@@ -123,7 +126,7 @@ test "that's so however a row of three is marked, and whichever place is the gap
       if (code >> (2 + place)) % 2 == 1 { study.toggle_touch(faces.at_place(place)) }
     }
 
-    slot = Span { left: joint.wall, right: joint.far_wall(joint.row) }
+    slot = Span { left: faces.wall, right: faces.far_wall() }
     for i, span in [faces.across_part(0), faces.across_part(1), faces.across_part(2), slot] {
       for _ in 0..code / 64 / 3.pow(i) % 3 {
         study.add_dimension(span, "", Limits { size: 1_000 << i, over: 1 << i, under: 16 << i })

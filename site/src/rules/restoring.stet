@@ -1,9 +1,9 @@
 // Proves that adding a part and removing it again restores the marks.
 import ./joint { Joint }
 import ./links { Limits, Link, Span }
-import ./rearranging { add_part, faces_of, remove_part }
+import ./rearranging { add_part, remove_part }
 import ./row_terms { touches_only_at_places }
-import ./shifts { RowFaces }
+import ./row_faces { RowFaces }
 import ./study { Study }
 
 // The marks even keep their order, so the answer is found from just what it was before. Nothing
@@ -24,11 +24,11 @@ pub fn adding_and_removing_restores(
   losses = add_part(edit changed, joint, place, name, is_printed, limits) catch _ { return true }
   if not losses.dimensions.is_empty() { return true }
 
-  faces = faces_of(study, joint)
-  longer = faces_of(changed, joint)
+  faces = joint.faces_of(joint.row_in(study))
+  longer = joint.faces_of(joint.row_in(changed))
   spec marked = study.links
   spec added = changed.links
-  prove longer.wall == faces.wall and longer.parts == faces.parts + 1
+  prove longer.wall == faces.wall and longer.part_count == faces.part_count + 1
   proof just_the_first_stay(
     marked,
     marked.size,
@@ -58,10 +58,10 @@ pub fn adding_and_removing_restores(
 }
 
 proof fn a_gap_comes_back(span: Span, place: Size, faces: RowFaces, longer: RowFaces) {
-  require place <= faces.parts and longer.wall == faces.wall and longer.parts == faces.parts + 1
-  claim if faces.gap_after(:add(place), span) returns carried {
+  require place <= faces.part_count and longer.wall == faces.wall and longer.part_count == faces.part_count + 1
+  claim if faces.gap_or_touch_after(:add(place), span) returns carried {
     carried is some(moved)
-      and if longer.gap_after(:remove(place), moved) returns back { back == span }
+      and if longer.gap_or_touch_after(:remove(place), moved) returns back { back == span }
   }
 }
 
@@ -74,7 +74,7 @@ proof fn a_mark_comes_back(
   marked: [Link],
   added: [Link],
 ) {
-  require place <= faces.parts and longer.wall == faces.wall and longer.parts == faces.parts + 1
+  require place <= faces.part_count and longer.wall == faces.wall and longer.part_count == faces.part_count + 1
   require added.has(Link { span: longer.at_place(place), tie: :touch })
   require faces.link_after(:add(place), link, marked) == moved
   claim if longer.link_after(:remove(place), moved, added) returns back { back == link }

@@ -4,7 +4,7 @@
 import ./chain { Step, is_chain, is_only_chain, is_walk }
 import ./joint { Joint }
 import ./links { FaceId, Link, Span }
-import ./rearranging { faces_of, move_part }
+import ./rearranging { move_part }
 import ./restoring { just_the_first_stay }
 import ./row_terms { is_a_place, touches_only_at_places }
 import ./section { Facing }
@@ -28,7 +28,7 @@ pub fn moving_keeps_the_figures(
   losses = move_part(edit moved, joint, at, toward) catch _ { return true }
   if not losses.dimensions.is_empty() { return true }
 
-  faces = faces_of(study, joint)
+  faces = joint.faces_of(joint.row_in(study))
   first: Size = if toward == :left { at - 1 } else { at }
   pair = Pair { one: faces.across_part(first), two: faces.across_part(first + 1) }
   spec marked = study.links

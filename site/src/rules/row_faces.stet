@@ -1,11 +1,11 @@
-// Marks name faces by their order, so a change to the row renumbers them. This carries them over.
+// Where a row's faces are among a section's. Marks name faces by their order, so a change to the
+// row renumbers them, and this also carries the marks over.
 import ./links { Dimension, FaceId, Link, Span }
 
-// `swap` has the part at that position change places with the one on its right.
-pub type Shift = add(place: Size) | remove(at: Size) | swap(at: Size)
+// `wall` is the face on the row's left. Two faces for each part follow it, and then the far wall.
+pub data RowFaces { wall: FaceId, part_count: Size }
 
-// Where a row's faces are among a section's. `wall` is the one on its left.
-pub data RowFaces { wall: FaceId, parts: Size }
+pub fn RowFaces.far_wall(self) -> FaceId { @wall + 2 * @part_count + 1 }
 
 pub fn RowFaces.at_place(self, place: Size) -> Span {
   Span { left: @wall + 2 * place, right: @wall + 2 * place + 1 }
@@ -17,13 +17,13 @@ pub fn RowFaces.across_part(self, at: Size) -> Span {
 
 pub fn RowFaces.place_of(self, span: Span) -> Size? {
   from_wall = span.left - @wall
-  is_place = 0 <= from_wall <= 2 * @parts and from_wall % 2 == 0 and span.right == span.left + 1
+  is_place = 0 <= from_wall <= 2 * @part_count and from_wall % 2 == 0 and span.right == span.left + 1
   if is_place { from_wall / 2 } else { none }
 }
 
 // It's none for a fixed part's face.
 fn RowFaces.part_with(self, face: FaceId) -> Size? {
-  if @wall < face <= @wall + 2 * @parts { (face - @wall - 1) / 2 } else { none }
+  if @wall < face <= @wall + 2 * @part_count { (face - @wall - 1) / 2 } else { none }
 }
 
 // A dimension from a part in the row to any other part is only true of the row that it was
@@ -31,6 +31,9 @@ fn RowFaces.part_with(self, face: FaceId) -> Size? {
 pub fn RowFaces.outdated(self, link: Link) -> Dimension? {
   if @part_with(link.span.left) == @part_with(link.span.right) { none } else { link.dimension() }
 }
+
+// `swap` has the part at that position change places with the one on its right.
+pub type Shift = add(place: Size) | remove(at: Size) | swap(at: Size)
 
 // An added part leaves what was at its place on its right side.
 pub fn Shift.place_after(self, place: Size) -> Size {
@@ -59,7 +62,7 @@ fn RowFaces.faces_after(self, shift: Shift, span: Span) -> Span? {
 }
 
 // A gap or a touch keeps its place if it's at one, and otherwise its faces.
-pub fn RowFaces.gap_after(self, shift: Shift, span: Span) -> Span? {
+pub fn RowFaces.gap_or_touch_after(self, shift: Shift, span: Span) -> Span? {
   place = @place_of(span) else return @faces_after(shift, span)
   @at_place(shift.place_after(place))
 }
@@ -83,5 +86,5 @@ pub fn RowFaces.link_after(self, shift: Shift, link: Link, marked: [Link]) -> Li
     }
   }
 
-  Link { ..link, span: try @gap_after(shift, link.span) }
+  Link { ..link, span: try @gap_or_touch_after(shift, link.span) }
 }
