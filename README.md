@@ -180,9 +180,9 @@ unless a path is given.
   in that chain. If a gap is said to be marked as touching, its only chain is all touches (stack.stet).
 - **The extremes.** If the chain's parts are within their limits, and touch where they're marked to,
   the gap is within the two extremes, whatever any other dimension does. Such parts can also reach each
-  extreme exactly (builds.stet).
+  extreme exactly (proofs/real_parts.stet).
 - **Directions.** Making a dimension larger moves all three figures up by that much if it's said to
-  open the gap, down if it's said to close it, and otherwise not at all (resizing.stet). A mark is
+  open the gap, down if it's said to close it, and otherwise not at all (proofs/directions.stet). A mark is
   given to a competing chain, or to a side of a break, just when it belongs there (roles.stet).
 - **Contributors.** The ranking has each of the chain's dimensions once, widest first, and their spreads
   add up to the gap's. The highlighted ones make up at least half, and stop there but for ties. A
@@ -208,15 +208,15 @@ unless a path is given.
 - **Changing the row.** A change is refused just for a full row, the last part, a wall or a bad name, and
   then changes nothing. Otherwise the parts end up in the order that was asked for, and a new part gets
   its dimension and the first letter that was free. Renaming or switching changes no mark
-  (rearranging.stet).
+  (row_changes.stet).
   - A dimension that stays keeps its faces, letter, name and limits. Two kinds go: a removed part's own,
     and those from a part in the row to another part. Just the second kind is reported.
   - A gap at a place always stays picked, and any gap that stays keeps its range. A distance that's
     dropped is reported. Just when it's dropped is only tested.
   - The touch and the gap at each place follow the rules under "The row".
   - Unless a dimension is reported as removed, moving a part leaves a gap at a place with the same three
-    figures, or still with none (swapping.stet). With the same exception, adding a part and removing it
-    restores the marks, the gap and the row exactly (restoring.stet).
+    figures, or still with none (proofs/moving_a_part.stet). With the same exception, adding a part and removing it
+    restores the marks, the gap and the row exactly (proofs/adding_and_removing.stet).
   - These proofs assume that the drawing numbers the row's faces in order from the left wall, and lets them
     touch only at places. That's only tested. So are the touches between fixed parts, where the clearance
     goes, and that a changed row will load again.
@@ -249,7 +249,7 @@ unreadable marks, clearing the marks, undo and links.
 - Offers are pressed by mouse and by touch while a drawn range is being typed, and what comes of it is
   compared with the model (pressed_offers.tests).
 - row_model.tests is a plain model of changing a row, which knows faces only by name. It's compared with
-  9,000 changes to drawn markings (rules/rearranging.tests), and with the page (row_edits.tests).
+  9,000 changes to drawn markings (rules/row_changes.tests), and with the page (row_edits.tests).
 - Rows of eight parts are opened in Chromium, where each face and ring is pressed and the labels are
   measured (full_rows.tests). A name's width is estimated, so an unusual font could run over its part.
 - A double click and a double tap are compared with one press, on every arrow and remove button of the

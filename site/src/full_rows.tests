@@ -2,7 +2,7 @@
 import test_tabs { BoundingBox, BrowserTab, css, open_tab, role }
 import ./rules/drafting
 import ./rules/links { Limits }
-import ./rules/rearranging
+import ./rules/row_changes
 import ./rules/sharing { Shared }
 import ./rules/study { Study }
 import ./samples/samples { Sample }
@@ -23,7 +23,7 @@ fn full_row(sample: Sample) -> Study {
   var study = samples.example(sample)
   for at, name in names {
     limits = Limits { size: if at == 1 { 40_000 } else { 100 }, over: 15, under: 20 }
-    _ = rearranging.add_part(
+    _ = row_changes.add_part(
       edit study,
       samples.joint(sample),
       at + at / 2,

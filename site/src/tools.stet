@@ -5,8 +5,8 @@ import ./rules/entry { Entry, Process }
 import ./rules/length { Length }
 import ./rules/links { Dimension, FaceId, Limits, Link, Span }
 import ./rules/mending { Missing }
-import ./rules/rearranging { Losses }
 import ./rules/row { Refusal, most_parts }
+import ./rules/row_changes { Losses }
 import ./rules/section { Facing }
 import ./rules/study { Study }
 
@@ -147,26 +147,26 @@ pub fn edit_part(at: Size) {
 
 pub fn add_part(place: Size, name: Str, is_printed: Bool, limits: Limits) {
   change_row(
-    study => rearranging.add_part(edit study, bench.joint, place, name, is_printed, limits)
+    study => row_changes.add_part(edit study, bench.joint, place, name, is_printed, limits)
   )
 }
 
 pub fn change_part(at: Size, name: Str, is_printed: Bool) {
   change_row(study => {
-    rearranging.change_part(edit study, bench.joint, at, name, is_printed)
+    row_changes.change_part(edit study, bench.joint, at, name, is_printed)
     Losses { dimensions: [], has_lost_gap: false }
   })
 }
 
 pub fn remove_part(at: Size) {
-  change_row(study => rearranging.remove_part(edit study, bench.joint, at)) catch refusal {
+  change_row(study => row_changes.remove_part(edit study, bench.joint, at)) catch refusal {
     @row_news = :refused(refusal)
   }
 }
 
 // Returns false if the part can't go that way.
 pub fn move_part(at: Size, toward: Facing) -> Bool {
-  change_row(study => rearranging.move_part(edit study, bench.joint, at, toward)) catch refusal {
+  change_row(study => row_changes.move_part(edit study, bench.joint, at, toward)) catch refusal {
     @row_news = :refused(refusal)
     return false
   }

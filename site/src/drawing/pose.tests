@@ -1,7 +1,7 @@
 import random
 import ../rules/drafting
 import ../rules/links { Dimension, Limits }
-import ../rules/rearranging
+import ../rules/row_changes
 import ../rules/study { Study }
 import ../samples/elbow
 import ../samples/samples { Sample }
@@ -46,11 +46,11 @@ fn full_row(sample: Sample, edit rng: random.Rng) -> Study {
     study.remove(study.find_dimension(4) else panic("it has an E"))
   }
 
-  if sample == :shoulder { _ = rearranging.remove_part(edit study, joint, 1) }
+  if sample == :shoulder { _ = row_changes.remove_part(edit study, joint, 1) }
   for count in joint.row_in(study).parts.size..8 {
     size = [100, 1_000, 9_000][rng.below(3)]
     limits = Limits { size, over: [0, 20, 900][rng.below(3)], under: size / [2, 50][rng.below(2)] }
-    _ = rearranging.add_part(edit study, joint, rng.below(count + 1), "{count}", false, limits)
+    _ = row_changes.add_part(edit study, joint, rng.below(count + 1), "{count}", false, limits)
   }
 
   study

@@ -2,8 +2,8 @@
 import browser
 import icons { Icon }
 import ../bench
-import ../rules/rearranging { Losses }
 import ../rules/row { LoosePart }
+import ../rules/row_changes { Losses }
 import ../rules/section { Facing }
 import ../tools
 import ./one_press { OnePress }

@@ -2,8 +2,8 @@
 import widgets/dialog
 import ../bench
 import ../rules/entry { Entry, Mistake }
-import ../rules/rearranging
 import ../rules/row { LoosePart, Refusal }
+import ../rules/row_changes
 import ../tools { PartDraft }
 import ./limit_fields { LimitFields }
 
@@ -25,7 +25,7 @@ pub view PartForm(draft: PartDraft) {
     match draft {
       :new(place) => {
         // The name is the first field, so its mistake is told first.
-        _ = rearranging.read_name(@name, bench.joint.names_with(bench.row.parts))
+        _ = row_changes.read_name(@name, bench.joint.names_with(bench.row.parts))
         tools.add_part(place, @name, @is_printed, @typed.read())
       }
       :existing(at) => tools.change_part(at, @name, @is_printed)

@@ -1,6 +1,6 @@
 // What a new size can do to a joint, besides moving the gap that was picked.
 import ./links { Link, Span }
-import ./resizing { has_grown, the_gap_moves_as_the_role_says }
+import ./proofs/directions { has_grown, the_gap_moves_as_the_role_says }
 import ./roles { role_of }
 import ./section { Section }
 import ./stack { Stack, solve }

@@ -4,7 +4,7 @@ import ./fit { Wanted }
 import ./harms { Check, binds_more, spoils_a_shape }
 import ./layers { LayerHeight }
 import ./links { Dimension, Limits, Link, Span }
-import ./resizing
+import ./proofs/directions
 import ./roles
 import ./section { Section }
 import ./shares
@@ -201,11 +201,11 @@ pub fn any_offer_makes_it_fit(
   prove study.links[step.at] == step.link
 
   // No other dimension has this letter, so it's the only one that has changed.
-  prove resizing.has_grown(study.links, changed.links, step.at, growth)
-  proof resizing.the_gap_moves_as_the_role_says(
+  prove directions.has_grown(study.links, changed.links, step.at, growth)
+  proof directions.the_gap_moves_as_the_role_says(
     study.links, changed.links, gap.span, step.at, growth, :tightest,
   )
-  proof resizing.the_gap_moves_as_the_role_says(
+  proof directions.the_gap_moves_as_the_role_says(
     study.links, changed.links, gap.span, step.at, growth, :loosest,
   )
   outcome is some(:solved(after)) and fit.judge(after.tightest, after.loosest, gap.wanted) == :fits
@@ -277,7 +277,7 @@ pub proof fn a_good_fit_stays_good(
 
   only_its_size_changes(offer, study, section, height)
   left_out_just_for_harm(offer, study, section, height)
-  resizing.the_gap_moves_as_the_role_says(
+  directions.the_gap_moves_as_the_role_says(
     study.links,
     marks_after(offer, study),
     span,
@@ -321,5 +321,5 @@ proof fn the_checks_are_right(offer: Offer, study: Study, section: Section, heig
 proof fn only_its_size_changes(offer: Offer, study: Study, section: Section, height: LayerHeight) {
   require study.suits(section) and candidates(study, section, height).has(offer)
   claim study.links.get(offer.step.at) == offer.step.link
-  claim resizing.has_grown(study.links, marks_after(offer, study), offer.step.at, offer.growth())
+  claim directions.has_grown(study.links, marks_after(offer, study), offer.step.at, offer.growth())
 }

@@ -17,7 +17,8 @@ pub fn RowFaces.across_part(self, at: Size) -> Span {
 
 pub fn RowFaces.place_of(self, span: Span) -> Size? {
   from_wall = span.left - @wall
-  is_place = 0 <= from_wall <= 2 * @part_count and from_wall % 2 == 0 and span.right == span.left + 1
+  is_place =
+    0 <= from_wall <= 2 * @part_count and from_wall % 2 == 0 and span.right == span.left + 1
   if is_place { from_wall / 2 } else { none }
 }
 

@@ -2,13 +2,13 @@
 import unicode
 import ./joint { Joint }
 import ./links { Dimension, Limits, Link }
-import ./row { LoosePart, Refusal, Row, fault_in, most_parts }
-import ./row_terms {
+import ./proofs/row_terms {
   are_those_between_parts, gap_is_carried, has_gap_at, is_free_name, none_is_altered, none_is_lost,
   parts_in, touches_at, touches_only_at_places,
 }
-import ./section { Facing }
+import ./row { LoosePart, Refusal, Row, fault_in, most_parts }
 import ./row_faces { Shift }
+import ./section { Facing }
 import ./study { Gap, Study }
 
 // What a change took away that its maker didn't ask for, and has to be told of.

@@ -1,8 +1,8 @@
 // What the totals mean for real parts. Nothing here runs. It describes a build by where each face
 // ends up, without the signs and sums of stack.stet, and proves that the two agree.
-import ./chain { Step, is_walk }
-import ./links { FaceId, Link, Span }
-import ./stack { Case, solve, term }
+import ../chain { Step, is_walk }
+import ../links { FaceId, Link, Span }
+import ../stack { Case, solve, term }
 
 spec data Position { microns: Int }
 

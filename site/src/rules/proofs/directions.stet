@@ -1,9 +1,9 @@
 // What changing one dimension's size does to the answer. Nothing here runs. It proves that the
 // direction that's shown for a dimension is the one in which it really moves the gap.
-import ./chain { Step, is_chain, is_only_chain }
-import ./links { FaceId, Link, Span }
-import ./roles { role_of }
-import ./stack { Case, solve, term }
+import ../chain { Step, is_chain, is_only_chain }
+import ../links { FaceId, Link, Span }
+import ../roles { role_of }
+import ../stack { Case, solve, term }
 
 // The marks are the same, except that the dimension at `at` is larger by `growth`.
 pub spec fn has_grown(before: [Link], after: [Link], at: Int, growth: Int) -> Bool {

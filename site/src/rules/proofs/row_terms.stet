@@ -1,9 +1,9 @@
 // The words in which the claims about changing a row are put. They call none of the code that
 // renumbers faces.
-import ./joint { Joint }
-import ./links { Dimension, Link, Span }
-import ./row { LoosePart }
-import ./study { Study }
+import ../joint { Joint }
+import ../links { Dimension, Link, Span }
+import ../row { LoosePart }
+import ../study { Study }
 
 // What a face is, whatever its id. A fixed one is counted as if the row had no parts.
 pub spec type Identity = fixed(Int) | left_of(LoosePart) | right_of(LoosePart)

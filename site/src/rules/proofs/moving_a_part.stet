@@ -1,15 +1,15 @@
 // Proves that moving a part never changes the figures for a gap at a place. Nothing here runs. A
 // chain that crosses one of the two parts has to cross the other the same way, so the swap only
 // changes the order of two terms in its sum.
-import ./chain { Step, is_chain, is_only_chain, is_walk }
-import ./joint { Joint }
-import ./links { FaceId, Link, Span }
-import ./rearranging { move_part }
-import ./restoring { just_the_first_stay }
+import ../chain { Step, is_chain, is_only_chain, is_walk }
+import ../joint { Joint }
+import ../links { FaceId, Link, Span }
+import ../row_changes { move_part }
+import ../section { Facing }
+import ../stack { Case, solve, term }
+import ../study { Study }
+import ./lists { just_the_first_stay }
 import ./row_terms { is_a_place, touches_only_at_places }
-import ./section { Facing }
-import ./stack { Case, solve, term }
-import ./study { Study }
 
 pub fn moving_keeps_the_figures(
   study: Study,

@@ -1,10 +1,11 @@
 // Proves that adding a part and removing it again restores the marks.
-import ./joint { Joint }
-import ./links { Limits, Link, Span }
-import ./rearranging { add_part, remove_part }
+import ../joint { Joint }
+import ../links { Limits, Link, Span }
+import ../row_changes { add_part, remove_part }
+import ../row_faces { RowFaces }
+import ../study { Study }
+import ./lists { just_the_first_stay }
 import ./row_terms { touches_only_at_places }
-import ./row_faces { RowFaces }
-import ./study { Study }
 
 // The marks even keep their order, so the answer is found from just what it was before. Nothing
 // calls this, which is here to be proved.
@@ -58,7 +59,9 @@ pub fn adding_and_removing_restores(
 }
 
 proof fn a_gap_comes_back(span: Span, place: Size, faces: RowFaces, longer: RowFaces) {
-  require place <= faces.part_count and longer.wall == faces.wall and longer.part_count == faces.part_count + 1
+  require place <= faces.part_count
+    and longer.wall == faces.wall
+    and longer.part_count == faces.part_count + 1
   claim if faces.gap_or_touch_after(:add(place), span) returns carried {
     carried is some(moved)
       and if longer.gap_or_touch_after(:remove(place), moved) returns back { back == span }
@@ -74,19 +77,10 @@ proof fn a_mark_comes_back(
   marked: [Link],
   added: [Link],
 ) {
-  require place <= faces.part_count and longer.wall == faces.wall and longer.part_count == faces.part_count + 1
+  require place <= faces.part_count
+    and longer.wall == faces.wall
+    and longer.part_count == faces.part_count + 1
   require added.has(Link { span: longer.at_place(place), tie: :touch })
   require faces.link_after(:add(place), link, marked) == moved
   claim if longer.link_after(:remove(place), moved, added) returns back { back == link }
-}
-
-pub proof fn just_the_first_stay(marked: [Link], count: Int, carry: fn(Link) -> Link?) {
-  require 0 <= count <= marked.size
-  require every i, link in marked { (carry(link) is not none) == (i < count) }
-  claim marked.filter_map(carry).size == count
-  claim every i in 0..count { carry(marked[i]) == marked.filter_map(carry)[i] }
-
-  if marked.size > 0 {
-    just_the_first_stay(marked[..marked.size - 1], min(count, marked.size - 1), carry)
-  }
 }
